@@ -1,27 +1,29 @@
 // Keeper of the Square: reads an order on each line, and prints the answer.
 import cli
 import io
-import ./maps
+import ./game { Game }
+import ./session
 
 // Keep a market square clean, with three sweepers and a flock of pigeons.
-data Options {}
+data Options {
+  seed: Int?,  // play this season again, in place of a random one
+}
 
 Options is cli.Cli
 
-fn play() {
-  Console.print(maps.plan())
-  var input = io.stdin()
-  while input.read_line() is some(line) {
-    match line.utf8_lossy().trim() {
-      "quit" => return
-      "map" => Console.print(maps.plan())
-      else => Console.print("Type map or quit.")
-    }
+fn play(seed: Int) {
+  var game = Game.new(seed), input = io.stdin()
+  Console.print(session.welcome(game))
+  while input.read_line() is some(bytes) {
+    line = bytes.utf8_lossy()
+    if line.is_blank() { continue }
+    answer = session.respond(edit game, line) else return
+    Console.print("{answer}\n")
   }
 }
 
 fn main() -> u8 {
-  _ = cli.read<Options>("keeper") catch e { return cli.report(e) }
-  play() catch e { return io.report(2, "keeper: {e}") }
+  options = cli.read<Options>("keeper") catch e { return cli.report(e) }
+  play(options.seed else Random.below(100_000)) catch e { return io.report(2, "keeper: {e}") }
   0
 }

@@ -1,7 +1,10 @@
 // Draws the square as text.
 import ./square { Patch, column_letters, columns, rows }
+import ./world { World }
 
 const plan_cell_width = 10
+const count_cell_width = 3
+const chart_width = 2 + columns * count_cell_width
 
 // Draws a header and a line for each row, with every cell `width` characters wide.
 fn grid(width: Int, cell: fn(Patch) -> Text) -> List<Text> {
@@ -18,12 +21,41 @@ fn grid(width: Int, cell: fn(Patch) -> Text) -> List<Text> {
   lines
 }
 
-fn plan_cell(patch: Patch) -> Text {
+fn plan_cell(world: World, patch: Patch) -> Text {
+  if world.market.stall_at(patch) is some(stall) { return stall.name.upper_ascii() }
   landmark = square.landmark_at(patch) else return ".".repeat(square.footfall(patch))
   if landmark.is_perch { "^{landmark.name}" } else { landmark.name }
 }
 
-pub fn plan() -> Text {
-  legend = "  ^ a perch. More dots, more passers-by."
-  (grid(plan_cell_width, plan_cell) + [legend]).join("\n")
+pub fn plan(world: World) -> Text {
+  legend = "  STALLS are in capitals, ^ is a perch, and more dots mean more passers-by."
+  (grid(plan_cell_width, patch => plan_cell(world, patch)) + [legend]).join("\n")
+}
+
+// A cell has room for two characters, so 300 to 399 is shown as "3h", and 1,000 or more as "##".
+table count_cell(count: Int) -> Text {
+  0         => "."
+  1..=99    => "{count}"
+  100..=999 => "{count / 100}h"
+  else      => "##"
+}
+
+// The lines of a small map that has a number on each patch.
+pub fn counts(title: Str, count: fn(Patch) -> Int) -> List<Text> {
+  ["    {title}"] + grid(count_cell_width, patch => count_cell(count(patch)))
+}
+
+pub fn side_by_side(charts: [List<Text>]) -> Text {
+  var lines = List<Text>()
+  for index in 0..rows + 2 {
+    line = charts.map(chart => chart[index].pad_end(chart_width)).join("   ")
+    lines.push(line.trim_end())
+  }
+
+  lines.join("\n")
+}
+
+test "a chart keeps its columns, however large the counts" {
+  amounts = [0, 7, 99, 100, 999, 1000, 123_456]
+  expect counts("T", patch => amounts[patch % columns])[2] == " 1  .  7 99 1h 9h ## ##"
 }

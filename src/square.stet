@@ -9,6 +9,7 @@ const sight_range = 3
 pub type Patch = Int where 0 <= it < patch_count
 pub type Footfall = Int where 1 <= it <= 4
 
+pub const patches: List<Patch> = List.filled_by(patch_count, index => index)
 pub const column_letters = "ABCDEFG"
 
 const footfalls: [Footfall; patch_count] = [
@@ -63,12 +64,7 @@ pub fn distance(a: Patch, b: Patch) -> Int {
 }
 
 pub fn neighbours(patch: Patch) -> List<Patch> {
-  var found = List<Patch>()
-  for other in 0..patch_count {
-    if distance(patch, other) == 1 { found.push(other) }
-  }
-
-  found
+  patches.filter(other => distance(patch, other) == 1)
 }
 
 // Whether the straight line from a to b passes within half a patch of the obstacle's centre.
