@@ -1,6 +1,11 @@
 // A season as the keeper: the days, and the orders that can be given between them.
 import random
+import ./hours { Span }
+import ./square { Patch }
+import ./sweepers { Sweeper }
 import ./world { World }
+
+pub type Order = round(Sweeper, Span, List<Patch>) | rest(Sweeper, Span)
 
 pub type Game {
   seed: Int,
@@ -12,6 +17,13 @@ pub fn Game.new(seed: Int) -> Game {
   var world = World {}
   world.market.admit_new_stalls(0)
   Game { seed, world }
+}
+
+pub fn Game.obey(edit self, order: Order) {
+  match order {
+    :round(sweeper, span, stops) => @world.crew.rota(sweeper).assign(span, stops)
+    :rest(sweeper, span) => @world.crew.rota(sweeper).assign(span, [])
+  }
 }
 
 pub fn Game.play_day(edit self) {

@@ -7,3 +7,13 @@ pub const quarters = 4
 
 // The hour that begins at this time on a 24-hour clock.
 pub type Hour = Int where opening <= it < closing
+
+pub data Span { from: Hour, until: Int } where from < until <= closing
+
+// Reads whole hours, such as "9-14".
+pub fn parse_span(word: Str) -> Span? {
+  (first, some(second)) = word.cut('-') else return none
+  from = try Hour.of(try first.parse_digits(10))
+  last = try Hour.of(Int(try u8.of(try second.parse_digits(10))) - 1)
+  if from <= last { Span { from, until: last + 1 } } else { none }
+}

@@ -1,14 +1,28 @@
 // The conversation with the player: a line comes in, and text goes out.
-import ./commands { Query }
-import ./game { Game }
+import ./commands { Query, Verb }
+import ./game { Game, Order }
 import ./maps
+import ./plans
 import ./reports
 
 pub fn welcome(game: Game) -> Text { maps.plan(game.world) }
 
+fn help() -> Text {
+  Verb.all.map(verb => "  {verb.usage.pad_end(22)}{verb.purpose}").join("\n")
+}
+
 fn show(game: Game, query: Query) -> Text {
   match query {
+    :help => help()
     :map => maps.plan(game.world)
+    :plan => plans.standing_orders(game.world)
+  }
+}
+
+fn give(edit game: Game, order: Order) -> Text {
+  game.obey(order)
+  match order {
+    :round(sweeper, _, _) | :rest(sweeper, _) => plans.rota(sweeper, game.world.crew.rota(sweeper))
   }
 }
 
@@ -22,6 +36,7 @@ fn play_day(edit game: Game) -> Text {
 pub fn respond(edit game: Game, line: Str) -> Text? {
   command = commands.parse(line) catch mistake { return mistake.advice }
   match command {
+    :give(order) => give(edit game, order)
     :show(query) => show(game, query)
     :go => play_day(edit game)
     :quit => none

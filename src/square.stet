@@ -67,6 +67,11 @@ pub fn neighbours(patch: Patch) -> List<Patch> {
   patches.filter(other => distance(patch, other) == 1)
 }
 
+// The next patch on the way, going diagonally first.
+pub fn step_toward(from: Patch, to: Patch) -> Patch {
+  from + (to % columns - from % columns).sign() + columns * (to / columns - from / columns).sign()
+}
+
 // Whether the straight line from a to b passes within half a patch of the obstacle's centre.
 fn is_between(obstacle: Patch, a: Patch, b: Patch) -> Bool {
   (line_x, line_y) = (b % columns - a % columns, b / columns - a / columns)

@@ -25,3 +25,7 @@ test "sight goes both ways, and neighbours always see each other" (a: Patch, b: 
   expect can_see(a, b) == can_see(b, a)
   if distance(a, b) <= 1 { expect can_see(a, b) }
 }
+
+test "a step always gets one patch nearer" (from: Patch, to: Patch) {
+  expect distance(step_toward(from, to), to) == max(distance(from, to) - 1, 0)
+}

@@ -1,0 +1,27 @@
+import ./square { at }
+
+fn advice(line: Str) -> Text {
+  _ = parse(line) catch mistake { return mistake.advice }
+  "accepted"
+}
+
+expect parse("  Round ADA 9-12 b4\tC2 ")
+  == :give(:round(:ada, Span { from: 9, until: 12 }, [at("B4"), at("C2")]))
+
+expect parse("rest cleo") == :give(:rest(:cleo, Span { from: 7, until: 19 }))
+
+test "the examples in the help are accepted" {
+  usage = each(Verb.all).usage
+  expect advice(usage.replace("[", "").replace("]", "")) == "accepted"
+  expect advice(usage.cut('[').0) == "accepted"
+}
+
+test "a mistake gets advice about the part that's wrong" {
+  expect advice(each("", "sweep")) == "That isn't a command. Type help to list them."
+  expect advice("round ada 9-12") == "Write it like this: round ada 9-12 B4 C2"
+  expect advice("round dot 9-12 A1") == "The sweepers are Ada, Bram and Cleo."
+  expect advice("round ada 9-12 A1 H9") == "Patches run from A1 to G5."
+
+  when = each("6-9", "9-20", "9-9", "12-9", "9", "9-", "-9", "9-99999999999999999999")
+  expect advice("rest ada {when}").starts_with("Give whole hours from 7 to 19")
+}

@@ -1,0 +1,66 @@
+// The three sweepers, and the rounds that they walk.
+import ./hours { Hour, Span, closing, hour_count, opening, quarters }
+import ./square { Patch }
+
+// `broom` is how many scraps they can sweep up in a quarter of an hour.
+pub table Sweeper | title: Str | broom: Size {
+  ada             | "Ada"      | 12
+  bram            | "Bram"     | 6
+  cleo            | "Cleo"     | 6
+}
+
+// One sweeper's stops for each hour from opening. An hour with no stops is time off.
+pub type Rota { stops: [List<Patch>; hour_count] }
+
+// Consecutive hours that have the same stops.
+pub data Round { from: Int, until: Int, stops: List<Patch> }
+
+pub fn Rota.new() -> Rota { Rota { stops: [List<Patch>(); hour_count] } }
+
+pub fn Rota.stops_at(self, hour: Hour) -> [Patch] { @stops[hour - opening] }
+
+// Replaces whatever was planned for these hours.
+pub fn Rota.assign(edit self, span: Span, stops: [Patch]) {
+  for hour in span.from..span.until { @stops[hour - opening] = stops }
+}
+
+pub fn Rota.rounds(self) -> List<Round> {
+  var rounds = List<Round>()
+  for hour in opening..closing {
+    stops = @stops_at(hour)
+    if stops.is_empty() { continue }
+    if hour > opening and stops == @stops_at(hour - 1) {
+      rounds[rounds.size - 1].until += 1
+    } else {
+      rounds.push(Round { from: hour, until: hour + 1, stops })
+    }
+  }
+
+  rounds
+}
+
+// The patch that's swept in each quarter of an hour of the day, or none while the sweeper is off.
+// After time off they start at their first stop. From then on they take one step each quarter.
+pub fn Rota.route(self) -> List<Patch?> {
+  var route = List<Patch?>.filled(hour_count * quarters, none), place: Patch? = none
+  for round in @rounds() {
+    first = (round.from - opening) * quarters
+    if first > 0 { place = route[first - 1] }
+
+    var next = 0
+    for tick in first..(round.until - opening) * quarters {
+      stop = round.stops[next]
+      place = if place is some(here) { square.step_toward(here, stop) } else { stop }
+      if place == stop { next = (next + 1) % round.stops.size }
+      route[tick] = place
+    }
+  }
+
+  route
+}
+
+pub type Crew { rotas: [Rota; Sweeper.all.size] }
+
+pub fn Crew.new() -> Crew { Crew { rotas: [Rota.new(); Sweeper.all.size] } }
+
+pub fn Crew.rota(self, sweeper: Sweeper) -> edit Rota { @rotas[Int(sweeper)] }
