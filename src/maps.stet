@@ -22,9 +22,10 @@ fn grid(width: Int, cell: fn(Patch) -> Text) -> List<Text> {
 }
 
 fn plan_cell(world: World, patch: Patch) -> Text {
-  if world.market.stall_at(patch) is some(stall) { return stall.name.upper_ascii() }
+  perch = if square.is_perch(patch) { "^" } else { "" }
+  if world.market.stall_at(patch) is some(stall) { return "{perch}{stall.name.upper_ascii()}" }
   landmark = square.landmark_at(patch) else return ".".repeat(square.footfall(patch))
-  if landmark.is_perch { "^{landmark.name}" } else { landmark.name }
+  "{perch}{landmark.name}"
 }
 
 pub fn plan(world: World) -> Text {

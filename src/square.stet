@@ -7,6 +7,7 @@ const sight_range = 3
 
 // Patches are numbered in reading order, from A1 to G5.
 pub type Patch = Int where 0 <= it < patch_count
+pub type Perch = Patch where is_perch(it)
 pub type Footfall = Int where 1 <= it <= 4
 
 pub const patches: List<Patch> = List.filled_by(patch_count, index => index)
@@ -20,14 +21,20 @@ const footfalls: [Footfall; patch_count] = [
   1, 1, 2, 2, 2, 2, 1,
 ]
 
-pub table Landmark | place: Str | title: Str         | is_perch: Bool | has_seats: Bool | is_tall: Bool {
-  church           | "C1"       | "the church steps" | true           | false           | false
-  statue           | "G1"       | "the statue"       | true           | false           | false
-  fountain         | "F2"       | "the fountain"     | false          | true            | false
-  tower            | "D3"       | "the clock tower"  | true           | false           | true
-  tree             | "B4"       | "the plane tree"   | true           | true            | true
-  cafe             | "F4"       | "the cafe terrace" | true           | true            | false
-  wall             | "A5"       | "the old wall"     | true           | false           | false
+// People carry food to `seats`, a `tall` landmark blocks the view, and a stall can stand beneath
+// one that's `overhead`.
+pub table Landmark | place: Str | title: Str | perch: Bool | seats: Bool | tall: Bool
+    | overhead: Bool {
+  church   | "C1" | "the church steps" | true  | false | false | false
+  statue   | "G1" | "the statue"       | true  | false | false | false
+  lamp     | "B2" | "the lamp post"    | true  | false | false | true
+  fountain | "F2" | "the fountain"     | false | true  | false | false
+  tower    | "D3" | "the clock tower"  | true  | false | true  | false
+  bunting  | "E3" | "the bunting"      | true  | false | false | true
+  tree     | "B4" | "the plane tree"   | true  | true  | true  | false
+  cafe     | "F4" | "the cafe terrace" | true  | true  | false | false
+  wall     | "A5" | "the old wall"     | true  | false | false | false
+  wire     | "D5" | "the tram wire"    | true  | false | false | true
 }
 
 const landmark_patches: List<Patch> = Landmark.all.map(landmark => at(landmark.place))
@@ -37,6 +44,10 @@ pub fn Landmark.patch(self) -> Patch { landmark_patches[Int(self)] }
 pub fn landmark_at(patch: Patch) -> Landmark? {
   Landmark.all.first_where(landmark => landmark.patch() == patch)
 }
+
+pub fn is_perch(patch: Patch) -> Bool { landmark_at(patch) is some(mark) and mark.perch }
+
+pub fn has_room_for_stall(patch: Patch) -> Bool { landmark_at(patch)?.overhead else true }
 
 // Reads a name such as "C4", in either case.
 pub fn parse_patch(word: Str) -> Patch? {
@@ -86,5 +97,5 @@ pub fn can_see(from: Patch, to: Patch) -> Bool {
   claim if result { distance(from, to) <= sight_range }
 
   distance(from, to) <= sight_range
-    and not Landmark.all.any(mark => mark.is_tall and is_between(mark.patch(), from, to))
+    and not Landmark.all.any(mark => mark.tall and is_between(mark.patch(), from, to))
 }

@@ -28,7 +28,7 @@ pub fn Market.stall_at(self, patch: Patch) -> Stall? {
 }
 
 pub fn Market.is_free(self, patch: Patch) -> Bool {
-  square.landmark_at(patch) is none and @pitches.all(pitch => pitch.patch != patch)
+  square.has_room_for_stall(patch) and @pitches.all(pitch => pitch.patch != patch)
 }
 
 // Sets up the stalls that are due on this day, each on the free patch nearest to its first choice.
@@ -55,7 +55,7 @@ fn where_dropped(pitch: Patch, edit rng: Rng) -> Patch {
 
 fn nearest_seat(patch: Patch) -> Patch {
   Landmark.all
-      .filter(mark => mark.has_seats)
+      .filter(mark => mark.seats)
       .map(mark => mark.patch())
       .min_by(seat => square.distance(seat, patch))
     else panic("the square has seats")
