@@ -17,3 +17,5 @@ pub fn parse_span(word: Str) -> Span? {
   last = try Hour.of(Int(try u8.of(try second.parse_digits(10))) - 1)
   if from <= last { Span { from, until: last + 1 } } else { none }
 }
+
+pub data Time { hour: Hour, quarter: Int where 0 <= it < quarters }

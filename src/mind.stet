@@ -3,7 +3,7 @@
 import arrays
 import random { Rng }
 import ./hours { Hour, closing, hour_count, opening }
-import ./square { Patch, Perch, distance, patch_count }
+import ./square { Patch, distance, patch_count }
 
 const full_strength = 1000
 const faint = 40  // A weaker memory isn't worth a flight.
@@ -25,18 +25,24 @@ pub data Choice { patch: Patch, reason: Reason }
 
 pub type Mind {
   meals: [[Strength; patch_count]; hour_count],
-  pub readonly perches: List<Perch>,
+  pub readonly perches: List<Patch>,
   tried: List<Patch> = [],  // places that have let the bird down during this hour
 } where perches.size > 0
+  claim every perch in @perches { square.is_perch(perch) }
 
-pub fn Mind.new(home: Perch) -> Mind {
+pub fn Mind.new(home: Patch) -> Mind {
+  require square.is_perch(home)
+
   Mind { meals: [[0; patch_count]; hour_count], perches: [home] }
 }
 
 // How strongly the bird expects food at this place and hour.
 pub fn Mind.expects(self, patch: Patch, hour: Hour) -> Strength { @meals[hour - opening][patch] }
 
-pub fn Mind.learn_perch(edit self, perch: Perch) { @perches.push_unique(perch) }
+// Remembers the patch if it has a perch.
+pub fn Mind.learn_perch(edit self, patch: Patch) {
+  if square.is_perch(patch) { @perches.push_unique(patch) }
+}
 
 pub fn Mind.begin_hour(edit self) { @tried.clear() }
 

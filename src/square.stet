@@ -7,7 +7,6 @@ const sight_range = 3
 
 // Patches are numbered in reading order, from A1 to G5.
 pub type Patch = Int where 0 <= it < patch_count
-pub type Perch = Patch where is_perch(it)
 pub type Footfall = Int where 1 <= it <= 4
 
 pub const patches: List<Patch> = List.filled_by(patch_count, index => index)

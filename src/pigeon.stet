@@ -1,0 +1,128 @@
+// One pigeon's body: how it flies, eats, perches and fouls.
+import random { Rng }
+import ./droppings { Droppings }
+import ./hours { Hour, Time }
+import ./litter { Ground, Tally }
+import ./mind { Choice, Mind, Setback, Sighting }
+import ./square { Patch, distance }
+
+const crop_size = 5
+const bites_at_a_time = 2
+const hours_to_digest_a_crumb = 2
+
+// The chance of stopping on the way grows with each crumb that's lying there, up to a limit.
+const notice_per_crumb = 0.02
+const most_notice = 0.3
+
+// The chance that a perched bird fouls in a quarter of an hour grows with what it has eaten.
+const fouling_when_empty = 0.02
+const fouling_per_crumb = 0.02
+
+pub type Outcome = perched | ate(Int) | let_down(Setback)
+
+// A quarter of an hour in a bird's day. There's no choice if it simply went on eating.
+pub data Entry { time: Time, choice: Choice?, patch: Patch, outcome: Outcome }
+
+pub type Pigeon {
+  pub readonly name: Text,
+  pub readonly mind: Mind,
+  pub readonly patch: Patch,
+  pub readonly crop: Int where 0 <= it <= crop_size = 0,
+  pub readonly diary: List<Entry> = [],  // today's
+}
+
+pub fn Pigeon.new(name: Str, home: Patch) -> Pigeon {
+  Pigeon { name, mind: Mind.new(home), patch: home }
+}
+
+pub fn Pigeon.is_eating(self) -> Bool { @diary.last()?.outcome is some(:ate(_)) }
+
+pub fn Pigeon.eaten_today(self) -> Int {
+  @diary.sum(entry => if entry.outcome is :ate(crumbs) { crumbs } else { 0 })
+}
+
+// Starts a new day on its home perch, with an empty crop and its memories a little fainter.
+pub fn Pigeon.wake(edit self) {
+  @mind.sleep()
+  @patch = @mind.perches[0]
+  @crop = 0
+  @diary.clear()
+}
+
+pub fn Pigeon.begin_hour(edit self, hour: Hour) {
+  @mind.begin_hour()
+  if hour % hours_to_digest_a_crumb == 0 and @crop > 0 { @crop -= 1 }
+}
+
+fn Pigeon.is_hungry(self) -> Bool { @crop < crop_size }
+
+fn Pigeon.notices_crumbs(self, ground: Ground, edit rng: Rng) -> Bool {
+  @is_hungry() and rng.chance(min(F64(ground[@patch].crumbs) * notice_per_crumb, most_notice))
+}
+
+// Flies by one of the shortest ways, and learns the perches that it passes. Returns true if it
+// stops for crumbs that it's flying over, which is how the flock finds a new source of food.
+fn Pigeon.fly(edit self, to: Patch, ground: Ground, edit rng: Rng) -> Bool {
+  claim result or @patch == to
+
+  while @patch != to {
+    nearer = square.neighbours(@patch).filter(next => distance(next, to) < distance(@patch, to))
+    @patch = rng.choice(nearer) else panic("some step leads nearer")
+    @mind.learn_perch(@patch)
+    if @notices_crumbs(ground, edit rng) { return true }
+  }
+
+  false
+}
+
+fn Pigeon.forage(edit self, hour: Hour, is_being_swept: Bool, edit scraps: Tally) -> Outcome {
+  // The bird gains just the crumbs that the patch loses, and it leaves the wrappers.
+  claim scraps.eaten - old scraps.eaten == @crop - old @crop
+  claim scraps.crumbs + @crop == old scraps.crumbs + old @crop
+  claim scraps.wrappers == old scraps.wrappers
+
+  eaten = if is_being_swept { 0 } else { scraps.peck(min(bites_at_a_time, crop_size - @crop)) }
+  if eaten == 0 {
+    setback: Setback = if is_being_swept { :shooed } else { :found_nothing }
+    @mind.remember_setback(@patch, hour, setback)
+    return :let_down(setback)
+  }
+
+  @crop += eaten
+  @mind.remember_meal(@patch, hour)
+  :ate(eaten)
+}
+
+fn Pigeon.perch(self, edit droppings: Droppings, edit rng: Rng) -> Outcome {
+  proved require square.is_perch(@patch)
+
+  if rng.chance(fouling_when_empty + fouling_per_crumb * F64(@crop)) { droppings.add(@patch) }
+  :perched
+}
+
+// Lives through a quarter of an hour. `brooms` are the patches that are being swept.
+pub fn Pigeon.act(
+  edit self,
+  time: Time,
+  seen: [Sighting],
+  brooms: [Patch],
+  edit ground: Ground,
+  edit droppings: Droppings,
+  edit rng: Rng,
+) {
+  var choice: Choice? = none, is_perching = false
+  if not (@is_eating() and @is_hungry() and ground[@patch].crumbs > 0) {
+    chosen = @mind.choose(@patch, time.hour, @is_hungry(), seen, edit rng)
+    has_stopped = @fly(chosen.patch, ground, edit rng)
+    is_perching = not has_stopped and chosen.reason is :waits_near(_) | :roams | :rests
+    choice = chosen
+  }
+
+  outcome = if is_perching {
+    @perch(edit droppings, edit rng)
+  } else {
+    @forage(time.hour, brooms.has(@patch), edit ground[@patch])
+  }
+
+  @diary.push(Entry { time, choice, patch: @patch, outcome })
+}
