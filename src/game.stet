@@ -3,7 +3,7 @@ import random
 import ./hours { Span }
 import ./square { Patch }
 import ./sweepers { Sweeper }
-import ./world { World }
+import ./world { DayLog, World }
 
 pub type Order = round(Sweeper, Span, List<Patch>) | rest(Sweeper, Span)
 
@@ -11,12 +11,12 @@ pub type Game {
   seed: Int,
   pub readonly day: Int = 1,  // the day that's being planned
   pub readonly world: World,
+  pub readonly yesterday: DayLog = DayLog {},
 }
 
 pub fn Game.new(seed: Int) -> Game {
-  var world = World {}
-  world.market.admit_new_stalls(0)
-  Game { seed, world }
+  var rng = random.stream(seed, 0)
+  Game { seed, world: World.new(edit rng) }
 }
 
 pub fn Game.obey(edit self, order: Order) {
@@ -28,7 +28,7 @@ pub fn Game.obey(edit self, order: Order) {
 
 pub fn Game.play_day(edit self) {
   var rng = random.stream(@seed, @day)
-  @world.run_day(edit rng)
+  @yesterday = @world.run_day(edit rng)
   @day += 1
   @world.market.admit_new_stalls(@day)
 }

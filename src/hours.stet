@@ -19,3 +19,5 @@ pub fn parse_span(word: Str) -> Span? {
 }
 
 pub data Time { hour: Hour, quarter: Int where 0 <= it < quarters }
+
+pub fn Time.quarters_since_opening(self) -> Int { (@hour - opening) * quarters + @quarter }

@@ -5,7 +5,7 @@ import random { Rng }
 import ./hours { Hour, closing, hour_count, opening }
 import ./square { Patch, distance, patch_count }
 
-const full_strength = 1000
+pub const full_strength = 1000
 const faint = 40  // A weaker memory isn't worth a flight.
 
 // These compete with the strengths of memories.

@@ -31,8 +31,10 @@ pub type Pigeon {
   pub readonly diary: List<Entry> = [],  // today's
 }
 
-pub fn Pigeon.new(name: Str, home: Patch) -> Pigeon {
-  Pigeon { name, mind: Mind.new(home), patch: home }
+pub fn Pigeon.new(name: Str, home: Patch, other_perch: Patch) -> Pigeon {
+  var bird = Pigeon { name, mind: Mind.new(home), patch: home }
+  bird.mind.learn_perch(other_perch)
+  bird
 }
 
 pub fn Pigeon.is_eating(self) -> Bool { @diary.last()?.outcome is some(:ate(_)) }

@@ -1,7 +1,7 @@
 import ./square { at }
 
 data Scene {
-  bird: Pigeon = Pigeon.new("Test", at("G1")),
+  bird: Pigeon = Pigeon.new("Test", at("G1"), at("G1")),
   ground: Ground = litter.clean_ground(),
   droppings: Droppings = Droppings.new(),
   rng: Rng = random.new(1),

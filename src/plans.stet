@@ -8,7 +8,7 @@ pub fn patch_list(patches: [Patch]) -> Text { patches.map(patch_name).join(" ") 
 
 // Lists each round, and points out any stop that there's no time to reach.
 pub fn rota(sweeper: Sweeper, rota: Rota) -> Text {
-  var text = "{sweeper.title} (sweeps {sweeper.broom} scraps at a time)"
+  var text = "{sweeper.title} (sweeps {sweeper.broom} and scrubs {sweeper.brush} at a time)"
   route = rota.route()
   for round in rota.rounds() {
     walked = route[(round.from - opening) * quarters..(round.until - opening) * quarters]

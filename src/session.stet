@@ -29,7 +29,7 @@ fn give(edit game: Game, order: Order) -> Text {
 fn play_day(edit game: Game) -> Text {
   day = game.day
   game.play_day()
-  reports.evening(day, game.world)
+  reports.evening(day, game.world, game.yesterday)
 }
 
 // Returns none if the player has quit.

@@ -2,11 +2,11 @@
 import ./hours { Hour, Span, closing, hour_count, opening, quarters }
 import ./square { Patch }
 
-// `broom` is how many scraps they can sweep up in a quarter of an hour.
-pub table Sweeper | title: Str | broom: Size {
-  ada             | "Ada"      | 12
-  bram            | "Bram"     | 6
-  cleo            | "Cleo"     | 6
+// In a quarter of an hour, a sweeper clears up to `broom` scraps and `brush` droppings.
+pub table Sweeper | title: Str | broom: Size | brush: Size {
+  ada             | "Ada"      | 12          | 1
+  bram            | "Bram"     | 6           | 5
+  cleo            | "Cleo"     | 6           | 1
 }
 
 // One sweeper's stops for each hour from opening. An hour with no stops is time off.

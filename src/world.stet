@@ -1,36 +1,61 @@
 // Everything that's in the square, and how a day passes there.
 import random { Rng }
-import ./hours { Hour, closing, opening, quarters }
+import ./droppings { Droppings }
+import ./flock { Flock, News }
+import ./hours { Hour, Time, closing, opening, quarters }
 import ./litter { Ground }
 import ./square { Patch }
 import ./stalls { Market }
 import ./sweepers { Crew, Sweeper }
 
 pub data World {
+  flock: Flock,
   ground: Ground = litter.clean_ground(),
+  droppings: Droppings = Droppings.new(),
   market: Market = Market.new(),
   crew: Crew = Crew.new(),
+}
+
+// What happened in a day, apart from what the ground and the birds' diaries record.
+pub data DayLog { flock_news: News? = none }
+
+pub fn World.new(edit rng: Rng) -> World {
+  var world = World { flock: Flock.new(edit rng) }
+  world.market.admit_new_stalls(0)
+  world
 }
 
 fn World.drop_rubbish(edit self, hour: Hour, edit rng: Rng) {
   for piece in @market.rubbish(hour, edit rng) { @ground[piece.patch].add(piece.scrap) }
 }
 
-fn World.sweep(edit self, sweeper: Sweeper, patch: Patch) {
-  _ = @ground[patch].sweep(sweeper.broom)
+// Returns the patches that were swept.
+fn World.sweep(edit self, routes: [List<Patch?>], time: Time) -> List<Patch> {
+  var brooms = List<Patch>()
+  for sweeper in Sweeper.all {
+    patch = routes[Int(sweeper)][time.quarters_since_opening()] else continue
+    _ = @ground[patch].sweep(sweeper.broom)
+    @droppings.scrub(patch, sweeper.brush)
+    brooms.push(patch)
+  }
+
+  brooms
 }
 
-pub fn World.run_day(edit self, edit rng: Rng) {
+pub fn World.run_day(edit self, edit rng: Rng) -> DayLog {
   for edit tally in @ground { tally = tally.next_day() }
 
+  log = DayLog { flock_news: @flock.wake(edit rng) }
   routes = Sweeper.all.map(sweeper => @crew.rota(sweeper).route())
   for hour in opening..closing {
+    @flock.begin_hour(hour)
     for quarter in 0..quarters {
+      time = Time { hour, quarter }
       @drop_rubbish(hour, edit rng)
-      for sweeper in Sweeper.all {
-        patch = routes[Int(sweeper)][(hour - opening) * quarters + quarter] else continue
-        @sweep(sweeper, patch)
-      }
+      brooms = @sweep(routes, time)
+      @flock.act(time, brooms, edit @ground, edit @droppings, edit rng)
     }
   }
+
+  log
 }

@@ -1,17 +1,31 @@
 import ./hours { Span }
 import ./square { at }
 
-fn market_day() -> World {
-  var world = World {}
-  world.market.admit_new_stalls(0)
+// A square where the flock has had ten days to learn, with Ada at the bakery during these hours.
+fn settled(seed: Int, swept: Span?) -> World {
+  var rng = random.new(seed), world = World.new(edit rng)
+  if swept is some(span) { world.crew.rota(:ada).assign(span, [at("C2")]) }
+  for _ in 0..10 { _ = world.run_day(edit rng) }
   world
 }
 
 test "a sweeper clears the patches on the round, and no others" {
-  var world = market_day(), rng = random.new(1)
-  world.crew.rota(:ada).assign(Span { from: 7, until: 19 }, [at("C2")])
-  world.run_day(edit rng)
+  world = settled(1, Span { from: 7, until: 19 })
   bakery = world.ground[at("C2")]
   expect bakery.swept > 0 and bakery.lying() == 0
   expect litter.total(world.ground).swept == bakery.swept
+}
+
+test "the flock learns the bakery's hours" {
+  flock = settled(each(1..=3), none).flock
+  expect flock.expects(at("C2"), 8) > 30
+  expect flock.expects(at("C2"), 13) < 5
+}
+
+test "the flock learns the sweeper's timetable" {
+  seed = each(1..=3)
+  early = settled(seed, Span { from: 7, until: 9 }).flock
+  late = settled(seed, Span { from: 9, until: 11 }).flock
+  expect early.expects(at("C2"), 8) == 0 and early.expects(at("C2"), 9) > 15
+  expect late.expects(at("C2"), 9) == 0 and late.expects(at("C2"), 8) > 15
 }

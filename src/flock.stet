@@ -1,0 +1,124 @@
+// The pigeons together: who can see whom, and who joins or leaves.
+import random { Rng }
+import ./droppings { Droppings }
+import ./hours { Hour, Time }
+import ./litter { Ground }
+import ./mind { Sighting }
+import ./pigeon { Pigeon }
+import ./square { Landmark, Patch }
+
+const first_size = 14
+const smallest_size = 8
+
+// The flock grows or shrinks when the average bird eats this many crumbs in a day.
+const plenty = 8
+const famine = 4
+
+// No two birds share a name, so the flock can't outgrow this list.
+const names: List<Text> = """
+  Bishop Crumpet Dot Errol Fig Gravy Hobble Inky Jam Kipper Lentil Mabel Nibs Olive Pickle Quill
+  Rusty Soot Toast Una Vicar Waddle Xerxes Yam Zip Admiral Button Colonel Duchess Ember Flap Gus
+  """.words()
+  .map(word => "{word}")
+
+pub type News = joined(Text) | left(Text)
+
+pub type Flock { pub readonly birds: List<Pigeon> }
+
+pub fn Flock.new(edit rng: Rng) -> Flock {
+  var flock = Flock { birds: [] }
+  for name in names[..first_size] { flock.birds.push(newcomer(name, edit rng)) }
+  flock
+}
+
+// A newcomer knows two perches and no meals, so it has to learn from the others.
+fn newcomer(name: Str, edit rng: Rng) -> Pigeon {
+  perches = rng.sample(Landmark.all.filter(mark => mark.perch), 2)
+  Pigeon.new(name, perches[0].patch(), perches[1].patch())
+}
+
+pub fn Flock.eaten_today(self) -> Int { @birds.sum(bird => bird.eaten_today()) }
+
+// A well fed flock attracts a newcomer, and a starving one loses its hungriest bird.
+fn Flock.adjust_size(edit self, edit rng: Rng) -> News? {
+  if @birds.all(bird => bird.diary.is_empty()) { return none }  // There's no day to judge by yet.
+
+  eaten = @eaten_today()
+  if eaten >= plenty * @birds.size {
+    name = try rng.choice(names.filter(name => @birds.all(bird => bird.name != name)))
+    @birds.push(newcomer(name, edit rng))
+    return :joined(name)
+  }
+
+  if eaten >= famine * @birds.size or @birds.size <= smallest_size { return none }
+  hungriest = try @birds.find_min_by(bird => bird.eaten_today())
+  :left(@birds.remove(hungriest).name)
+}
+
+pub fn Flock.wake(edit self, edit rng: Rng) -> News? {
+  news = @adjust_size(edit rng)
+  for edit bird in @birds { bird.wake() }
+  news
+}
+
+pub fn Flock.begin_hour(edit self, hour: Hour) {
+  for edit bird in @birds { bird.begin_hour(hour) }
+}
+
+spec fn Flock.is_in_view(self, watcher: Int, sighting: Sighting) -> Bool {
+  0 <= watcher < @birds.size
+    and 0 <= sighting.bird < @birds.size
+    and sighting.bird != watcher
+    and sighting.patch == @birds[sighting.bird].patch
+    and square.can_see(@birds[watcher].patch, sighting.patch)
+}
+
+fn Flock.seen_by(self, watcher: Int) -> List<Sighting> {
+  require 0 <= watcher < @birds.size
+
+  // A bird is told only of other birds that are in its view, and of where they really are.
+  claim every sighting in result { @is_in_view(watcher, sighting) }
+
+  var seen = List<Sighting>()
+  for bird, other in @birds {
+    if bird != watcher and square.can_see(@birds[watcher].patch, other.patch) {
+      seen.push(Sighting {
+        bird,
+        patch: other.patch,
+        is_eating: other.is_eating(),
+        crop: other.crop,
+      })
+    }
+  }
+
+  seen
+}
+
+// The birds take turns in a new order each time, so that none always gets to the food first.
+pub fn Flock.act(
+  edit self,
+  time: Time,
+  brooms: [Patch],
+  edit ground: Ground,
+  edit droppings: Droppings,
+  edit rng: Rng,
+) {
+  var turns = List.filled_by(@birds.size, index => index)
+  rng.shuffle(edit turns)
+  for bird in turns {
+    seen = @seen_by(bird)
+    @birds[bird].act(time, seen, brooms, edit ground, edit droppings, edit rng)
+  }
+}
+
+// How many times today a bird came down here and got nothing.
+pub fn Flock.vain_visits(self, patch: Patch) -> Int {
+  @birds.sum(
+    bird => bird.diary.count(entry => entry.patch == patch and entry.outcome is :let_down(_))
+  )
+}
+
+// How strongly the average bird expects food at this place and hour, as a percentage.
+pub fn Flock.expects(self, patch: Patch, hour: Hour) -> Int {
+  100 * @birds.sum(bird => Int(bird.mind.expects(patch, hour))) / (mind.full_strength * @birds.size)
+}
