@@ -14,6 +14,8 @@ pub data Mistake { advice: Text }
 pub table Verb | usage: Str             | purpose: Str {
   round        | "round ada 9-12 B4 C2" | "walk these stops in a loop, sweeping a patch every 15 minutes"
   rest         | "rest ada [9-12]"      | "give a sweeper these hours off, or the whole day"
+  bin          | "bin E2"               | "hire a bin, which catches rubbish on its patch and next to it"
+  unbin        | "unbin E2"             | "send a bin back"
   go           | "go"                   | "open the market, and see the evening's maps"
   plan         | "plan"                 | "the standing orders"
   map          | "map"                  | "the square"
@@ -45,6 +47,8 @@ pub fn parse(line: Str) -> Command {
       :give(:round(sweeper(who), span(when), words[3..].map(word => patch(word))))
     (:rest, [who]) => :give(:rest(sweeper(who), Span { from: opening, until: closing }))
     (:rest, [who, when]) => :give(:rest(sweeper(who), span(when)))
+    (:bin, [place]) => :give(:place_bin(patch(place)))
+    (:unbin, [place]) => :give(:remove_bin(patch(place)))
     (:go, []) => :go
     (:plan, []) => :show(:plan)
     (:map, []) => :show(:map)

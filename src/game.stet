@@ -5,7 +5,13 @@ import ./square { Patch }
 import ./sweepers { Sweeper }
 import ./world { DayLog, World }
 
-pub type Order = round(Sweeper, Span, List<Patch>) | rest(Sweeper, Span)
+pub type Order =
+  | round(Sweeper, Span, List<Patch>)
+  | rest(Sweeper, Span)
+  | place_bin(Patch)
+  | remove_bin(Patch)
+
+pub type Refusal = has_bin(Patch) | has_no_bin(Patch)
 
 pub type Game {
   seed: Int,
@@ -20,9 +26,16 @@ pub fn Game.new(seed: Int) -> Game {
 }
 
 pub fn Game.obey(edit self, order: Order) {
+  // An order that's refused changes nothing.
+  claim if fails { identical(self, old self) }
+
   match order {
     :round(sweeper, span, stops) => @world.crew.rota(sweeper).assign(span, stops)
     :rest(sweeper, span) => @world.crew.rota(sweeper).assign(span, [])
+    :place_bin(patch) if @world.bins.has(patch) => fail Refusal.has_bin(patch)
+    :place_bin(patch) => @world.bins.place(patch)
+    :remove_bin(patch) if not @world.bins.has(patch) => fail Refusal.has_no_bin(patch)
+    :remove_bin(patch) => @world.bins.remove(patch)
   }
 }
 

@@ -15,7 +15,7 @@ fn grid(width: Int, cell: fn(Patch) -> Text) -> List<Text> {
   for row in 0..rows {
     var line = " {row + 1}"
     for column in 0..columns { line.add(cell(row * columns + column).pad_start(width)) }
-    lines.push(line)
+    lines.push(line.trim_end())
   }
 
   lines
@@ -28,9 +28,15 @@ fn plan_cell(world: World, patch: Patch) -> Text {
   "{perch}{landmark.name}"
 }
 
+fn bin_mark(world: World, patch: Patch) -> Str {
+  if world.bins.has(patch) { "*" } else { " " }
+}
+
 pub fn plan(world: World) -> Text {
-  legend = "  STALLS are in capitals, ^ is a perch, and more dots mean more passers-by."
-  (grid(plan_cell_width, patch => plan_cell(world, patch)) + [legend]).join("\n")
+  legend = "  STALLS are in capitals, ^ is a perch and * a bin. More dots, more passers-by."
+  (
+    grid(plan_cell_width, patch => plan_cell(world, patch) + bin_mark(world, patch)) + [legend]
+  ).join("\n")
 }
 
 // A cell has room for two characters, so 300 to 399 is shown as "3h", and 1,000 or more as "##".

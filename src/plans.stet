@@ -22,6 +22,12 @@ pub fn rota(sweeper: Sweeper, rota: Rota) -> Text {
   text
 }
 
+pub fn bins(world: World) -> Text {
+  places = world.bins.all.map(bin => bin.patch).sorted()
+  if places.is_empty() { "Bins: none" } else { "Bins: {patch_list(places)}" }
+}
+
 pub fn standing_orders(world: World) -> Text {
-  Sweeper.all.map(sweeper => rota(sweeper, world.crew.rota(sweeper))).join("\n")
+  rotas = Sweeper.all.map(sweeper => rota(sweeper, world.crew.rota(sweeper)))
+  (rotas + [bins(world)]).join("\n")
 }

@@ -1,12 +1,24 @@
 // What the player reads in the evening.
+import ./bins
 import ./litter
 import ./maps
+import ./square
 import ./world { DayLog, World }
 
 fn scrap_account(world: World) -> Text {
   all = litter.total(world.ground)
   "Scraps: {all.left_over} left over + {all.dropped} dropped"
     + " = {all.swept} swept + {all.eaten} eaten + {all.lying()} still lying."
+}
+
+fn bin_account(world: World) -> Text {
+  if world.bins.all.is_empty() { return "Bins: none." }
+  each_bin = world.bins.all.map(bin => {
+    state = if bin.load == bins.capacity { " (full)" } else { "" }
+    "{bin.caught_today} at {square.patch_name(bin.patch)}{state}"
+  })
+
+  "Bins caught {each_bin.join(", ")}."
 }
 
 fn flock_account(world: World, log: DayLog) -> Text {
@@ -37,6 +49,7 @@ pub fn evening(day: Int, world: World, log: DayLog) -> Text {
     "=== Evening of day {day} ===",
     charts(world),
     scrap_account(world),
+    bin_account(world),
     flock_account(world, log),
   ]
   lines.join("\n")

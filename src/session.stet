@@ -1,9 +1,10 @@
 // The conversation with the player: a line comes in, and text goes out.
 import ./commands { Query, Verb }
-import ./game { Game, Order }
+import ./game { Game, Order, Refusal }
 import ./maps
 import ./plans
 import ./reports
+import ./square { patch_name }
 
 pub fn welcome(game: Game) -> Text { maps.plan(game.world) }
 
@@ -19,10 +20,18 @@ fn show(game: Game, query: Query) -> Text {
   }
 }
 
+fn explain(refusal: Refusal) -> Text {
+  match refusal {
+    :has_bin(patch) => "There's already a bin at {patch_name(patch)}."
+    :has_no_bin(patch) => "There's no bin at {patch_name(patch)}."
+  }
+}
+
 fn give(edit game: Game, order: Order) -> Text {
-  game.obey(order)
+  game.obey(order) catch refusal { return explain(refusal) }
   match order {
     :round(sweeper, _, _) | :rest(sweeper, _) => plans.rota(sweeper, game.world.crew.rota(sweeper))
+    :place_bin(_) | :remove_bin(_) => plans.bins(game.world)
   }
 }
 

@@ -1,5 +1,6 @@
 // Everything that's in the square, and how a day passes there.
 import random { Rng }
+import ./bins { Bins }
 import ./droppings { Droppings }
 import ./flock { Flock, News }
 import ./hours { Hour, Time, closing, opening, quarters }
@@ -14,6 +15,7 @@ pub data World {
   droppings: Droppings = Droppings.new(),
   market: Market = Market.new(),
   crew: Crew = Crew.new(),
+  bins: Bins = Bins.new(),
 }
 
 // What happened in a day, apart from what the ground and the birds' diaries record.
@@ -26,7 +28,9 @@ pub fn World.new(edit rng: Rng) -> World {
 }
 
 fn World.drop_rubbish(edit self, hour: Hour, edit rng: Rng) {
-  for piece in @market.rubbish(hour, edit rng) { @ground[piece.patch].add(piece.scrap) }
+  for piece in @market.rubbish(hour, edit rng) {
+    if not @bins.collect(piece, edit rng) { @ground[piece.patch].add(piece.scrap) }
+  }
 }
 
 // Returns the patches that were swept.
@@ -36,6 +40,7 @@ fn World.sweep(edit self, routes: [List<Patch?>], time: Time) -> List<Patch> {
     patch = routes[Int(sweeper)][time.quarters_since_opening()] else continue
     _ = @ground[patch].sweep(sweeper.broom)
     @droppings.scrub(patch, sweeper.brush)
+    @bins.empty_at(patch)
     brooms.push(patch)
   }
 
@@ -44,6 +49,7 @@ fn World.sweep(edit self, routes: [List<Patch?>], time: Time) -> List<Patch> {
 
 pub fn World.run_day(edit self, edit rng: Rng) -> DayLog {
   for edit tally in @ground { tally = tally.next_day() }
+  @bins.next_day()
 
   log = DayLog { flock_news: @flock.wake(edit rng) }
   routes = Sweeper.all.map(sweeper => @crew.rota(sweeper).route())

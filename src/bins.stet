@@ -1,0 +1,56 @@
+// Bins catch rubbish before it reaches the ground, so what's in one never becomes a scrap.
+import random { Rng }
+import ./litter { Scrap }
+import ./square { Patch, distance }
+import ./stalls { Rubbish }
+
+pub const capacity = 30
+
+pub data Bin { patch: Patch, load: Int where 0 <= it <= capacity = 0, caught_today: Int = 0 }
+
+pub type Bins { pub readonly all: List<Bin> }
+
+pub fn Bins.new() -> Bins { Bins { all: [] } }
+
+pub fn Bins.has(self, patch: Patch) -> Bool { @all.any(bin => bin.patch == patch) }
+
+pub fn Bins.place(edit self, patch: Patch) {
+  require not @has(patch)
+
+  @all.push(Bin { patch })
+}
+
+pub fn Bins.remove(edit self, patch: Patch) { @all.retain(bin => bin.patch != patch) }
+
+// Most people will take a step to bin a wrapper, but crumbs tend just to fall.
+table chance_of_binning(scrap: Scrap) -> F64 {
+  :wrapper => 0.8
+  :crumb   => 0.25
+}
+
+// Returns true if the piece goes in the nearest bin that has room, on its patch or next to it.
+pub fn Bins.collect(edit self, piece: Rubbish, edit rng: Rng) -> Bool {
+  nearest = nearest_with_room(@all, piece.patch) else return false
+  if not rng.chance(chance_of_binning(piece.scrap)) { return false }
+
+  @all[nearest].load += 1
+  @all[nearest].caught_today += 1
+  true
+}
+
+fn nearest_with_room(bins: [Bin], patch: Patch) -> Int? {
+  index = try bins.find_min_by(bin => (bin.load == capacity, distance(bin.patch, patch)))
+  if bins[index].load < capacity and distance(bins[index].patch, patch) <= 1 { index } else { none }
+}
+
+// A sweeper empties any bin that's on the patch being swept.
+pub fn Bins.empty_at(edit self, patch: Patch) {
+  for edit bin in @all {
+    if bin.patch == patch { bin.load = 0 }
+  }
+}
+
+// The town's dustcart empties every bin overnight.
+pub fn Bins.next_day(edit self) {
+  for edit bin in @all { bin = Bin { patch: bin.patch } }
+}
