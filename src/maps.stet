@@ -1,9 +1,12 @@
 // Draws the square as text.
+import ./hours { Hour, closing, opening }
 import ./square { Patch, column_letters, columns, rows }
 import ./world { World }
 
 const plan_cell_width = 10
 const count_cell_width = 3
+const hour_cell_width = 4
+const label_width = 14
 const chart_width = 2 + columns * count_cell_width
 
 // Draws a header and a line for each row, with every cell `width` characters wide.
@@ -50,6 +53,13 @@ table count_cell(count: Int) -> Text {
 // The lines of a small map that has a number on each patch.
 pub fn counts(title: Str, count: fn(Patch) -> Int) -> List<Text> {
   ["    {title}"] + grid(count_cell_width, patch => count_cell(count(patch)))
+}
+
+// A line of a table that has a column for each hour.
+pub fn hourly(title: Str, count: fn(Hour) -> Int) -> Text {
+  var line = title.pad_end(label_width)
+  for hour in opening..closing { line.add(count_cell(count(hour)).pad_start(hour_cell_width)) }
+  line
 }
 
 pub fn side_by_side(charts: [List<Text>]) -> Text {

@@ -1,9 +1,19 @@
 // What the player reads in the evening.
 import ./bins
+import ./complaints { Cause }
+import ./hours
 import ./litter
 import ./maps
 import ./square
 import ./world { DayLog, World }
+
+fn complaint_account(log: DayLog) -> Text {
+  if log.complaints.total() == 0 { return "Complaints: not one." }
+  causes = Cause.all
+    .filter(cause => log.complaints.by_cause[Int(cause)] > 0)
+    .map(cause => "{log.complaints.by_cause[Int(cause)]} about {cause.name}")
+  "Complaints: {log.complaints.total()} ({causes.join(", ")})."
+}
 
 fn scrap_account(world: World) -> Text {
   all = litter.total(world.ground)
@@ -31,10 +41,11 @@ fn flock_account(world: World, log: DayLog) -> Text {
   "Flock: {world.flock.birds.size} pigeons.{news}"
 }
 
-fn charts(world: World) -> Text {
+fn charts(world: World, log: DayLog) -> Text {
   top = maps.side_by_side([
     maps.counts("CRUMBS lying", patch => world.ground[patch].crumbs),
     maps.counts("DROPPINGS", patch => world.droppings.on(patch)),
+    maps.counts("COMPLAINTS", patch => log.complaints.by_patch[patch]),
   ])
   bottom = maps.side_by_side([
     maps.counts("WRAPPERS lying", patch => world.ground[patch].wrappers),
@@ -47,7 +58,11 @@ fn charts(world: World) -> Text {
 pub fn evening(day: Int, world: World, log: DayLog) -> Text {
   lines: List<Text> = [
     "=== Evening of day {day} ===",
-    charts(world),
+    charts(world, log),
+    maps.hourly("Hour", hour => hour),
+    maps.hourly("Complaints", hour => log.complaints.by_hour[hour - hours.opening]),
+    "",
+    complaint_account(log),
     scrap_account(world),
     bin_account(world),
     flock_account(world, log),

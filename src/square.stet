@@ -46,6 +46,8 @@ pub fn landmark_at(patch: Patch) -> Landmark? {
 
 pub fn is_perch(patch: Patch) -> Bool { landmark_at(patch) is some(mark) and mark.perch }
 
+pub fn has_seats(patch: Patch) -> Bool { landmark_at(patch) is some(mark) and mark.seats }
+
 pub fn has_room_for_stall(patch: Patch) -> Bool { landmark_at(patch)?.overhead else true }
 
 // Reads a name such as "C4", in either case.

@@ -1,6 +1,7 @@
 // Everything that's in the square, and how a day passes there.
 import random { Rng }
 import ./bins { Bins }
+import ./complaints { Complaints, Mess }
 import ./droppings { Droppings }
 import ./flock { Flock, News }
 import ./hours { Hour, Time, closing, opening, quarters }
@@ -19,7 +20,7 @@ pub data World {
 }
 
 // What happened in a day, apart from what the ground and the birds' diaries record.
-pub data DayLog { flock_news: News? = none }
+pub data DayLog { flock_news: News? = none, complaints: Complaints = Complaints.new() }
 
 pub fn World.new(edit rng: Rng) -> World {
   var world = World { flock: Flock.new(edit rng) }
@@ -47,11 +48,20 @@ fn World.sweep(edit self, routes: [List<Patch?>], time: Time) -> List<Patch> {
   brooms
 }
 
+pub fn World.mess(self, patch: Patch) -> Mess {
+  Mess {
+    crumbs: @ground[patch].crumbs,
+    wrappers: @ground[patch].wrappers,
+    droppings: @droppings.on(patch),
+    is_eating_place: @market.stall_at(patch) is not none or square.has_seats(patch),
+  }
+}
+
 pub fn World.run_day(edit self, edit rng: Rng) -> DayLog {
   for edit tally in @ground { tally = tally.next_day() }
   @bins.next_day()
 
-  log = DayLog { flock_news: @flock.wake(edit rng) }
+  var log = DayLog { flock_news: @flock.wake(edit rng) }
   routes = Sweeper.all.map(sweeper => @crew.rota(sweeper).route())
   for hour in opening..closing {
     @flock.begin_hour(hour)
@@ -61,6 +71,8 @@ pub fn World.run_day(edit self, edit rng: Rng) -> DayLog {
       brooms = @sweep(routes, time)
       @flock.act(time, brooms, edit @ground, edit @droppings, edit rng)
     }
+
+    for patch in square.patches { log.complaints.look_at(patch, hour, @mess(patch)) }
   }
 
   log

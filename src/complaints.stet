@@ -1,0 +1,54 @@
+// How mess turns into complaints. People look around once an hour, and their annoyance adds up.
+import ./hours { Hour, hour_count, opening }
+import ./square { Patch, patch_count }
+
+const overlooked_mess = 3
+const annoyance_per_complaint = 50
+
+pub type Cause = crumbs | wrappers | droppings
+
+// What's on a patch. `is_eating_place` is true at a stall or a seat.
+pub data Mess { crumbs: Size, wrappers: Size, droppings: Size, is_eating_place: Bool }
+
+fn Mess.weight(self, cause: Cause) -> Int {
+  match cause {
+    :crumbs => @crumbs
+    :wrappers => @wrappers
+    :droppings => @droppings * if @is_eating_place { 4 } else { 2 }
+  }
+}
+
+// How far the mess goes beyond what people will overlook.
+pub fn Mess.eyesore(self) -> Int {
+  max(@weight(:crumbs) + @weight(:wrappers) + @weight(:droppings) - overlooked_mess, 0)
+}
+
+// One day's complaints. Each is filed by its place, its hour and its main cause.
+pub type Complaints {
+  annoyance: [Int; patch_count],
+  pub readonly by_patch: [Int; patch_count],
+  pub readonly by_hour: [Int; hour_count],
+  pub readonly by_cause: [Int; Cause.all.size],
+}
+
+pub fn Complaints.new() -> Complaints {
+  Complaints {
+    annoyance: [0; patch_count],
+    by_patch: [0; patch_count],
+    by_hour: [0; hour_count],
+    by_cause: [0; Cause.all.size],
+  }
+}
+
+pub fn Complaints.total(self) -> Int { @by_patch.sum() }
+
+pub fn Complaints.look_at(edit self, patch: Patch, hour: Hour, mess: Mess) {
+  @annoyance[patch] += mess.eyesore() * square.footfall(patch)
+  count = @annoyance[patch] / annoyance_per_complaint
+  @annoyance[patch] %= annoyance_per_complaint
+
+  cause = Cause.all.max_by(cause => mess.weight(cause)) else panic("there are causes")
+  @by_patch[patch] += count
+  @by_hour[hour - opening] += count
+  @by_cause[Int(cause)] += count
+}
