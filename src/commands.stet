@@ -5,7 +5,7 @@ import ./square { Patch }
 import ./sweepers { Sweeper }
 
 // Something to look at, which never changes the game.
-pub type Query = help | map | plan
+pub type Query = help | map | plan | report
 
 pub type Command = give(Order) | show(Query) | go | quit
 
@@ -18,6 +18,7 @@ pub table Verb | usage: Str             | purpose: Str {
   unbin        | "unbin E2"             | "send a bin back"
   go           | "go"                   | "open the market, and see the evening's maps"
   plan         | "plan"                 | "the standing orders"
+  report       | "report"               | "last evening's maps again"
   map          | "map"                  | "the square"
   help         | "help"                 | "this list"
   quit         | "quit"                 | "leave the game"
@@ -51,6 +52,7 @@ pub fn parse(line: Str) -> Command {
     (:unbin, [place]) => :give(:remove_bin(patch(place)))
     (:go, []) => :go
     (:plan, []) => :show(:plan)
+    (:report, []) => :show(:report)
     (:map, []) => :show(:map)
     (:help, _) => :show(:help)
     (:quit, []) => :quit

@@ -1,9 +1,22 @@
-// A season as the keeper: the days, and the orders that can be given between them.
+// A season as the keeper: the days, the purse, and the orders that can be given between days.
 import random
-import ./hours { Span }
+import ./contract { Ending }
+import ./hours { Hour, Span }
 import ./square { Patch }
 import ./sweepers { Sweeper }
 import ./world { DayLog, World }
+
+// The flock lives under the last keeper for this long, so that it begins the game with habits.
+const days_of_history = 7
+
+const inherited_rounds: List<(Sweeper, Hour, Int, Text)> = [
+  (:ada, 10, 12, "C2 D2 E2 F2 E3 E4 D4 C4"),
+  (:ada, 15, 18, "F4 E4 D5 C4 B3 C2 D2 E2 F2 F3"),
+  (:bram, 15, 19, "C1 B2 B3 B4 C4 D3 E3 F4 E5 D5"),
+  (:cleo, 12, 15, "E2 F2 E3 E4 F4 E3"),
+]
+
+const inherited_bins = "E2 C3"
 
 pub type Order =
   | round(Sweeper, Span, List<Patch>)
@@ -11,19 +24,35 @@ pub type Order =
   | place_bin(Patch)
   | remove_bin(Patch)
 
-pub type Refusal = has_bin(Patch) | has_no_bin(Patch)
+pub type Refusal = has_bin(Patch) | has_no_bin(Patch) | cannot_afford(pounds: Int)
+
+pub data Evening { day: Int, log: DayLog, cost: Int, pay: Int }
 
 pub type Game {
-  seed: Int,
-  pub readonly day: Int = 1,  // the day that's being planned
+  pub readonly seed: Int,
   pub readonly world: World,
-  pub readonly yesterday: DayLog = DayLog {},
+  pub readonly last_evening: Evening,
+  pub readonly purse: Int = contract.first_purse,
+  pub readonly warnings: Int = 0,  // in a row
 }
+  // The keeper never spends money that isn't there.
+  claim @purse >= 0
 
 pub fn Game.new(seed: Int) -> Game {
-  var rng = random.stream(seed, 0)
-  Game { seed, world: World.new(edit rng) }
+  var rng = random.stream(seed, 0), world = World.new(edit rng), log = DayLog {}
+  for (sweeper, from, until, stops) in inherited_rounds {
+    world.crew.rota(sweeper).assign(Span { from, until }, stops.words().map(square.at))
+  }
+
+  for place in inherited_bins.words() { world.bins.place(square.at(place)) }
+  for _ in 0..days_of_history { log = world.run_day(edit rng) }
+  Game { seed, world, last_evening: Evening { day: 0, log, cost: 0, pay: 0 } }
 }
+
+// The day that's being planned.
+pub fn Game.day(self) -> Int { @last_evening.day + 1 }
+
+pub fn Game.ending(self) -> Ending? { contract.ending(@last_evening.day, @warnings) }
 
 pub fn Game.obey(edit self, order: Order) {
   // An order that's refused changes nothing.
@@ -40,8 +69,22 @@ pub fn Game.obey(edit self, order: Order) {
 }
 
 pub fn Game.play_day(edit self) {
-  var rng = random.stream(@seed, @day)
-  @yesterday = @world.run_day(edit rng)
-  @day += 1
-  @world.market.admit_new_stalls(@day)
+  // A day is refused just when its orders can't be paid for, and otherwise costs what was quoted.
+  claim fails == (contract.daily_cost(old @world) > old @purse)
+  claim if fails { identical(self, old self) }
+  claim if succeeds {
+    @purse == old @purse - contract.daily_cost(old @world) + @last_evening.pay
+  }
+
+  cost = contract.daily_cost(@world)
+  if cost > @purse { fail Refusal.cannot_afford(cost) }
+
+  day = @day()
+  var rng = random.stream(@seed, day)
+  log = @world.run_day(edit rng)
+  pay = contract.pay(log.complaints.total())
+  @purse += pay - cost
+  @warnings = contract.warnings_after(@warnings, log.complaints.total())
+  @last_evening = Evening { day, log, cost, pay }
+  @world.market.admit_new_stalls(day + 1)
 }

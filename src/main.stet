@@ -17,8 +17,9 @@ fn play(seed: Int) {
   while input.read_line() is some(bytes) {
     line = bytes.utf8_lossy()
     if line.is_blank() { continue }
-    answer = session.respond(edit game, line) else return
-    Console.print("{answer}\n")
+    answer = session.respond(edit game, line)
+    Console.print("{answer.text}\n")
+    if answer.is_last { return }
   }
 }
 

@@ -7,7 +7,8 @@ test "the game stops at quit, or when its input ends" with scenarios {
   with_game(() => {
     ended = run_command("--seed 1", input: "")
     expect ended.exit_code == 0 and ended.stdout.contains("^tower")
-    expect run_command("--seed 1", input: "quit\nmap\n") == ended
+    expect run_command("--seed 1", input: "quit\nmap\n").stdout
+      == "{ended.stdout}You hang up your broom, with £100.\n\n"
   })
 }
 

@@ -1,4 +1,6 @@
 // Describes the standing orders.
+import ./contract
+import ./game { Game }
 import ./hours { opening, quarters }
 import ./square { Patch, patch_name }
 import ./sweepers { Rota, Sweeper }
@@ -8,7 +10,8 @@ pub fn patch_list(patches: [Patch]) -> Text { patches.map(patch_name).join(" ") 
 
 // Lists each round, and points out any stop that there's no time to reach.
 pub fn rota(sweeper: Sweeper, rota: Rota) -> Text {
-  var text = "{sweeper.title} (sweeps {sweeper.broom} and scrubs {sweeper.brush} at a time)"
+  var text = "{sweeper.title} (£{sweeper.wage} an hour;"
+    + " clears {sweeper.broom} scraps and {sweeper.brush.with_noun("dropping", "droppings")} from a patch)"
   route = rota.route()
   for round in rota.rounds() {
     walked = route[(round.from - opening) * quarters..(round.until - opening) * quarters]
@@ -27,7 +30,12 @@ pub fn bins(world: World) -> Text {
   if places.is_empty() { "Bins: none" } else { "Bins: {patch_list(places)}" }
 }
 
-pub fn standing_orders(world: World) -> Text {
-  rotas = Sweeper.all.map(sweeper => rota(sweeper, world.crew.rota(sweeper)))
-  (rotas + [bins(world)]).join("\n")
+pub fn cost(game: Game) -> Text {
+  "A day costs £{contract.daily_cost(game.world)}: £{contract.wages(game.world)} in wages"
+    + " and £{contract.rent(game.world)} for bins. You have £{game.purse}."
+}
+
+pub fn standing_orders(game: Game) -> Text {
+  rotas = Sweeper.all.map(sweeper => rota(sweeper, game.world.crew.rota(sweeper)))
+  (rotas + [bins(game.world), cost(game)]).join("\n")
 }

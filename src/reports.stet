@@ -1,6 +1,8 @@
-// What the player reads in the evening.
+// What the player reads each morning and evening, and at the end.
 import ./bins
 import ./complaints { Cause }
+import ./contract { Ending }
+import ./game { Game }
 import ./hours
 import ./litter
 import ./maps
@@ -21,9 +23,9 @@ fn scrap_account(world: World) -> Text {
     + " = {all.swept} swept + {all.eaten} eaten + {all.lying()} still lying."
 }
 
-fn bin_account(world: World) -> Text {
-  if world.bins.all.is_empty() { return "Bins: none." }
-  each_bin = world.bins.all.map(bin => {
+fn bin_account(log: DayLog) -> Text {
+  if log.bins.is_empty() { return "Bins: none." }
+  each_bin = log.bins.map(bin => {
     state = if bin.load == bins.capacity { " (full)" } else { "" }
     "{bin.caught_today} at {square.patch_name(bin.patch)}{state}"
   })
@@ -55,17 +57,53 @@ fn charts(world: World, log: DayLog) -> Text {
   "{top}\n\n{bottom}\n"
 }
 
-pub fn evening(day: Int, world: World, log: DayLog) -> Text {
-  lines: List<Text> = [
-    "=== Evening of day {day} ===",
+fn pay_slip(game: Game) -> Text {
+  evening = game.last_evening
+  slip = "The town paid £{evening.pay}, and the day cost £{evening.cost}."
+  if game.warnings == 0 { return slip }
+  "{slip}\nWARNING {game.warnings} of {contract.warnings_for_dismissal}: the town won't stand"
+    + " {contract.complaints_for_warning} complaints a day for long."
+}
+
+pub fn evening(game: Game) -> Text {
+  (world, day, log) = (game.world, game.last_evening.day, game.last_evening.log)
+  var lines: List<Text> = [
+    if day == 0 {
+      "=== The last keeper's last evening ==="
+    } else {
+      "=== Evening of day {day} ==="
+    },
     charts(world, log),
     maps.hourly("Hour", hour => hour),
     maps.hourly("Complaints", hour => log.complaints.by_hour[hour - hours.opening]),
     "",
     complaint_account(log),
     scrap_account(world),
-    bin_account(world),
+    bin_account(log),
     flock_account(world, log),
   ]
+  if day > 0 { lines.push(pay_slip(game)) }
   lines.join("\n")
+}
+
+pub fn morning(game: Game) -> Text {
+  var lines: List<Text> = ["=== Day {game.day()} of {contract.season_days} ==="]
+  for pitch in game.world.market.pitches {
+    if pitch.stall.first_day == game.day() {
+      lines.push(
+        "New today: {pitch.stall.trader} is selling {pitch.stall.name} at {square.patch_name(pitch.patch)}."
+      )
+    }
+  }
+
+  lines.push("You have £{game.purse}. What are your orders?")
+  lines.join("\n")
+}
+
+pub fn ending(game: Game, ending: Ending) -> Text {
+  match ending {
+    :dismissed => "=== Dismissed ===\nThe town clerk asks for your broom. The pigeons stay."
+    :season_over =>
+      "=== The season is over ===\nYou keep £{game.purse}.\n{contract.verdict(game.purse)}"
+  }
 }

@@ -1,12 +1,33 @@
 // The conversation with the player: a line comes in, and text goes out.
 import ./commands { Query, Verb }
+import ./contract
 import ./game { Game, Order, Refusal }
 import ./maps
 import ./plans
 import ./reports
 import ./square { patch_name }
 
-pub fn welcome(game: Game) -> Text { maps.plan(game.world) }
+pub data Answer { text: Text, is_last: Bool = false }
+
+pub fn welcome(game: Game) -> Text {
+  """
+    KEEPER OF THE SQUARE (seed {game.seed})
+
+    For {contract.season_days} days, the town will pay you £{contract.daily_fee} a day, less £1 for each complaint.
+    Sweepers and bins come out of your purse, and what's left at the end is yours.
+    Pigeons eat crumbs for nothing, but they remember where and when they ate, and
+    they foul whatever is beneath their perches.
+
+    {maps.plan(game.world)}
+
+    The last keeper's orders stand until you change them:
+    {plans.standing_orders(game)}
+
+    Type report for last night's maps, help for the commands, or go to begin.
+
+    {reports.morning(game)}
+    """
+}
 
 fn help() -> Text {
   Verb.all.map(verb => "  {verb.usage.pad_end(22)}{verb.purpose}").join("\n")
@@ -16,38 +37,49 @@ fn show(game: Game, query: Query) -> Text {
   match query {
     :help => help()
     :map => maps.plan(game.world)
-    :plan => plans.standing_orders(game.world)
+    :plan => plans.standing_orders(game)
+    :report => reports.evening(game)
   }
 }
 
-fn explain(refusal: Refusal) -> Text {
+fn explain(game: Game, refusal: Refusal) -> Text {
   match refusal {
     :has_bin(patch) => "There's already a bin at {patch_name(patch)}."
     :has_no_bin(patch) => "There's no bin at {patch_name(patch)}."
+    :cannot_afford(pounds) => "That would cost £{pounds}, and you have only £{game.purse}."
   }
 }
 
 fn give(edit game: Game, order: Order) -> Text {
-  game.obey(order) catch refusal { return explain(refusal) }
-  match order {
+  game.obey(order) catch refusal { return explain(game, refusal) }
+  change = match order {
     :round(sweeper, _, _) | :rest(sweeper, _) => plans.rota(sweeper, game.world.crew.rota(sweeper))
     :place_bin(_) | :remove_bin(_) => plans.bins(game.world)
   }
+
+  "{change}\n{plans.cost(game)}"
 }
 
-fn play_day(edit game: Game) -> Text {
-  day = game.day
-  game.play_day()
-  reports.evening(day, game.world, game.yesterday)
+fn play_day(edit game: Game) -> Answer {
+  game.play_day() catch refusal {
+    return Answer { text: "{explain(game, refusal)} Rest a sweeper or send back a bin." }
+  }
+
+  next = if game.ending() is some(ending) {
+    reports.ending(game, ending)
+  } else {
+    reports.morning(game)
+  }
+
+  Answer { text: "{reports.evening(game)}\n\n{next}", is_last: game.ending() is not none }
 }
 
-// Returns none if the player has quit.
-pub fn respond(edit game: Game, line: Str) -> Text? {
-  command = commands.parse(line) catch mistake { return mistake.advice }
+pub fn respond(edit game: Game, line: Str) -> Answer {
+  command = commands.parse(line) catch mistake { return Answer { text: mistake.advice } }
   match command {
-    :give(order) => give(edit game, order)
-    :show(query) => show(game, query)
+    :give(order) => Answer { text: give(edit game, order) }
+    :show(query) => Answer { text: show(game, query) }
     :go => play_day(edit game)
-    :quit => none
+    :quit => Answer { text: "You hang up your broom, with £{game.purse}.", is_last: true }
   }
 }

@@ -2,11 +2,12 @@
 import ./hours { Hour, Span, closing, hour_count, opening, quarters }
 import ./square { Patch }
 
-// In a quarter of an hour, a sweeper clears up to `broom` scraps and `brush` droppings.
-pub table Sweeper | title: Str | broom: Size | brush: Size {
-  ada             | "Ada"      | 12          | 1
-  bram            | "Bram"     | 6           | 5
-  cleo            | "Cleo"     | 6           | 1
+// In a quarter of an hour, a sweeper clears up to `broom` scraps and `brush` droppings. The wage is
+// in pounds an hour.
+pub table Sweeper | title: Str | broom: Size | brush: Size | wage: Int {
+  ada             | "Ada"      | 12          | 1           | 3
+  bram            | "Bram"     | 6           | 5           | 3
+  cleo            | "Cleo"     | 6           | 1           | 2
 }
 
 // One sweeper's stops for each hour from opening. An hour with no stops is time off.
@@ -18,6 +19,8 @@ pub data Round { from: Int, until: Int, stops: List<Patch> }
 pub fn Rota.new() -> Rota { Rota { stops: [List<Patch>(); hour_count] } }
 
 pub fn Rota.stops_at(self, hour: Hour) -> [Patch] { @stops[hour - opening] }
+
+pub fn Rota.hours_worked(self) -> Int { @stops.count(stops => not stops.is_empty()) }
 
 // Replaces whatever was planned for these hours.
 pub fn Rota.assign(edit self, span: Span, stops: [Patch]) {

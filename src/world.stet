@@ -1,6 +1,6 @@
 // Everything that's in the square, and how a day passes there.
 import random { Rng }
-import ./bins { Bins }
+import ./bins { Bin, Bins }
 import ./complaints { Complaints, Mess }
 import ./droppings { Droppings }
 import ./flock { Flock, News }
@@ -20,7 +20,11 @@ pub data World {
 }
 
 // What happened in a day, apart from what the ground and the birds' diaries record.
-pub data DayLog { flock_news: News? = none, complaints: Complaints = Complaints.new() }
+pub data DayLog {
+  flock_news: News? = none,
+  complaints: Complaints = Complaints.new(),
+  bins: List<Bin> = [],
+}
 
 pub fn World.new(edit rng: Rng) -> World {
   var world = World { flock: Flock.new(edit rng) }
@@ -75,5 +79,6 @@ pub fn World.run_day(edit self, edit rng: Rng) -> DayLog {
     for patch in square.patches { log.complaints.look_at(patch, hour, @mess(patch)) }
   }
 
+  log.bins = @bins.all
   log
 }

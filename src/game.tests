@@ -1,0 +1,27 @@
+const all_day = Span { from: 7, until: 19 }
+
+test "a day costs its wages and rent, and pays the fee less the complaints" {
+  var game = Game.new(1)
+  for sweeper in Sweeper.all { game.obey(:rest(sweeper, all_day)) }
+  game.obey(:round(:ada, Span { from: 9, until: 12 }, [0]))
+  game.obey(:round(:cleo, Span { from: 9, until: 10 }, [0]))
+  game.play_day()
+  complaints = game.last_evening.log.complaints.total()
+  expect game.purse == 100 - (3 * 3 + 2 + 2 * 3) + max(80 - complaints, 0)
+}
+
+test "the market doesn't open on orders that the purse can't cover" {
+  var game = Game.new(1)
+  for sweeper in Sweeper.all { game.obey(:round(sweeper, all_day, [0])) }
+  expect game.play_day() fails Refusal.cannot_afford(102)
+  game.obey(:rest(:cleo, Span { from: 7, until: 8 }))
+  game.play_day()
+  expect game.day() == 2
+}
+
+test "a keeper who leaves it all to the pigeons is dismissed within the week" {
+  var game = Game.new(each(1..=3))
+  for sweeper in Sweeper.all { game.obey(:rest(sweeper, all_day)) }
+  while game.ending() is none { game.play_day() }
+  expect game.ending() == :dismissed and game.last_evening.day <= 7
+}
