@@ -20,6 +20,8 @@ pub data Pitch { stall: Stall, patch: Patch }
 pub data Rubbish { scrap: Scrap, patch: Patch }
 
 pub type Market { pub readonly pitches: List<Pitch> = [] }
+  // No two stalls stand on the same patch.
+  claim every i in 0..@pitches.size, j in 0..i { @pitches[i].patch != @pitches[j].patch }
 
 pub fn Market.new() -> Market { Market {} }
 
@@ -29,6 +31,17 @@ pub fn Market.stall_at(self, patch: Patch) -> Stall? {
 
 pub fn Market.is_free(self, patch: Patch) -> Bool {
   square.has_room_for_stall(patch) and @pitches.all(pitch => pitch.patch != patch)
+}
+
+pub fn Market.pitch_of(self, stall: Stall) -> Pitch? {
+  @pitches.first_where(pitch => pitch.stall == stall)
+}
+
+pub fn Market.move(edit self, stall: Stall, to: Patch) {
+  require @is_free(to)
+
+  index = @pitches.find_where(pitch => pitch.stall == stall) else panic("the stall has arrived")
+  @pitches[index].patch = to
 }
 
 // Sets up the stalls that are due on this day, each on the free patch nearest to its first choice.

@@ -1,0 +1,95 @@
+// What a trader wants for moving, and how they answer an offer.
+import random { Rng }
+import ./square { Landmark, Patch, distance }
+import ./stalls { Pitch, Stall }
+import ./world { World }
+
+const trouble_of_moving = 8
+const grudge_per_insult = 4
+
+// Something about a pitch that matters to a trader.
+pub type Concern = passers_by | perch | droppings | rivals | favourite_spot
+
+pub table favourite(stall: Stall) -> Landmark {
+  :bakery  => :church
+  :fruit   => :tree
+  :noodles => :cafe
+  :flowers => :church
+  :chips   => :tower
+  :ices    => :fountain
+}
+
+fn is_rival(other: Pitch, stall: Stall, patch: Patch) -> Bool {
+  other.stall != stall
+    and other.stall.edible > 0.0
+    and stall.edible > 0.0
+    and distance(other.patch, patch) <= 1
+}
+
+// What the concern adds to the worth of a pitch, in pounds.
+fn worth(world: World, stall: Stall, patch: Patch, concern: Concern) -> Int {
+  match concern {
+    :passers_by => 12 * square.footfall(patch)
+    :perch => if square.is_perch(patch) { -8 } else { 0 }
+    :droppings => -world.droppings.on(patch)
+    :rivals => -6 * world.market.pitches.count(other => is_rival(other, stall, patch))
+    :favourite_spot => if distance(favourite(stall).patch(), patch) <= 1 { 10 } else { 0 }
+  }
+}
+
+// How much better off the trader would be after the move, or worse off if it's negative.
+pub fn gain(world: World, pitch: Pitch, to: Patch, concern: Concern) -> Int {
+  worth(world, pitch.stall, to, concern) - worth(world, pitch.stall, pitch.patch, concern)
+}
+
+// What would make up for the move. A trader goes to a much better pitch for nothing.
+pub fn compensation(world: World, pitch: Pitch, to: Patch) -> Size {
+  max(trouble_of_moving - Concern.all.sum(concern => gain(world, pitch, to, concern)), 0)
+}
+
+pub type Stage = fresh | haggling | finished
+pub type Reply = deal | counter(pounds: Int) | walks_off | insulted
+
+// Where talks with one trader stand.
+pub type Talks {
+  pub readonly stage: Stage = :fresh,   // today
+  pub readonly grudge: Size = 0,        // added to every price for the rest of the season
+  firmness: Int where 60 <= it <= 100,  // the least they'll take today, as a percentage
+}
+
+pub fn Talks.new(edit rng: Rng) -> Talks { Talks { firmness: 60 + rng.below(41) } }
+
+pub fn Talks.next_day(edit self, edit rng: Rng) {
+  self = Talks { ..Talks.new(edit rng), grudge: @grudge }
+}
+
+fn Talks.least(self, compensation: Size) -> Int { (compensation + @grudge) * @firmness / 100 }
+
+// The price that the trader names. After one offer, they come halfway down to their least.
+pub fn Talks.asking(self, compensation: Size) -> Int {
+  full = compensation + @grudge
+  if @stage == :fresh { full } else { (full + @least(compensation)) / 2 }
+}
+
+// A trader hears two offers a day, or just one if it's less than half of their least.
+pub fn Talks.answer(edit self, compensation: Size, offer: Size) -> Reply {
+  require @stage != :finished
+
+  // A trader always honours the price that they've named, and a counter-offer becomes that price.
+  claim if offer >= (old self).asking(compensation) { result == :deal }
+  claim if result is :counter(pounds) {
+    @stage != :finished and pounds == @asking(compensation) and offer < pounds
+  }
+
+  least = @least(compensation)
+  if offer < least <= 2 * offer and @stage == :fresh {
+    @stage = :haggling
+    return :counter(@asking(compensation))
+  }
+
+  @stage = :finished
+  if offer >= least { return :deal }
+  if 2 * offer >= least { return :walks_off }
+  @grudge += grudge_per_insult
+  :insulted
+}
