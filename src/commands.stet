@@ -2,12 +2,13 @@
 import ./game { Order }
 import ./hours { Span, closing, opening }
 import ./square { Patch }
+import ./stalls { Stall }
 import ./sweepers { Sweeper }
 
 // Something to look at, which never changes the game.
-pub type Query = help | map | plan | report
+pub type Query = help | map | plan | report | stalls | price(Stall, Patch)
 
-pub type Command = give(Order) | show(Query) | go | quit
+pub type Command = give(Order) | offer(Stall, Patch, pounds: Size) | show(Query) | go | quit
 
 pub data Mistake { advice: Text }
 
@@ -16,9 +17,12 @@ pub table Verb | usage: Str             | purpose: Str {
   rest         | "rest ada [9-12]"      | "give a sweeper these hours off, or the whole day"
   bin          | "bin E2"               | "hire a bin, which catches rubbish on its patch and next to it"
   unbin        | "unbin E2"             | "send a bin back"
+  ask          | "ask bakery B1"        | "hear what a trader would want for moving there"
+  offer        | "offer bakery B1 15"   | "offer that many pounds; they may take less than they ask"
   go           | "go"                   | "open the market, and see the evening's maps"
   plan         | "plan"                 | "the standing orders"
   report       | "report"               | "last evening's maps again"
+  stalls       | "stalls"               | "who sells what, where and when"
   map          | "map"                  | "the square"
   help         | "help"                 | "this list"
   quit         | "quit"                 | "leave the game"
@@ -30,6 +34,19 @@ fn patch(word: Str) -> Patch {
 
 fn sweeper(word: Str) -> Sweeper {
   Sweeper.from_name(word) else fail Mistake { advice: "The sweepers are Ada, Bram and Cleo." }
+}
+
+fn stall(word: Str) -> Stall {
+  Stall.from_name(word)
+    else fail Mistake { advice: "There's no such stall. Type stalls to list them." }
+}
+
+fn pounds(word: Str) -> Size {
+  if word.trim_prefix("£").to_int() is some(number) and Size.of(number) is some(amount) {
+    return amount
+  }
+
+  fail Mistake { advice: "Offer a whole number of pounds that you could pay." }
 }
 
 fn span(word: Str) -> Span {
@@ -50,6 +67,9 @@ pub fn parse(line: Str) -> Command {
     (:rest, [who, when]) => :give(:rest(sweeper(who), span(when)))
     (:bin, [place]) => :give(:place_bin(patch(place)))
     (:unbin, [place]) => :give(:remove_bin(patch(place)))
+    (:ask, [what, place]) => :show(:price(stall(what), patch(place)))
+    (:offer, [what, place, amount]) => :offer(stall(what), patch(place), pounds(amount))
+    (:stalls, []) => :show(:stalls)
     (:go, []) => :go
     (:plan, []) => :show(:plan)
     (:report, []) => :show(:report)

@@ -25,3 +25,9 @@ test "a mistake gets advice about the part that's wrong" {
   when = each("6-9", "9-20", "9-9", "12-9", "9", "9-", "-9", "9-99999999999999999999")
   expect advice("rest ada {when}").starts_with("Give whole hours from 7 to 19")
 }
+
+test "an offer is a whole number of pounds" {
+  expect parse("offer fruit a1 £0") == :offer(:fruit, at("A1"), 0)
+  amount = each("-1", "1.5", "ten", "£", "9223372036854775807", "99999999999999999999")
+  expect advice("offer fruit a1 {amount}").starts_with("Offer a whole number")
+}

@@ -1,8 +1,10 @@
 // A season as the keeper: the days, the purse, and the orders that can be given between days.
 import random
 import ./contract { Ending }
+import ./haggling { Reply, Talks }
 import ./hours { Hour, Span }
 import ./square { Patch }
+import ./stalls { Pitch, Stall }
 import ./sweepers { Sweeper }
 import ./world { DayLog, World }
 
@@ -24,13 +26,20 @@ pub type Order =
   | place_bin(Patch)
   | remove_bin(Patch)
 
-pub type Refusal = has_bin(Patch) | has_no_bin(Patch) | cannot_afford(pounds: Int)
+pub type Refusal =
+  | has_bin(Patch)
+  | has_no_bin(Patch)
+  | cannot_afford(pounds: Int)
+  | not_arrived(Stall)
+  | done_talking(Stall)
+  | no_room(Patch)
 
 pub data Evening { day: Int, log: DayLog, cost: Int, pay: Int }
 
 pub type Game {
   pub readonly seed: Int,
   pub readonly world: World,
+  talks: List<Talks>,  // for each stall
   pub readonly last_evening: Evening,
   pub readonly purse: Int = contract.first_purse,
   pub readonly warnings: Int = 0,  // in a row
@@ -46,7 +55,8 @@ pub fn Game.new(seed: Int) -> Game {
 
   for place in inherited_bins.words() { world.bins.place(square.at(place)) }
   for _ in 0..days_of_history { log = world.run_day(edit rng) }
-  Game { seed, world, last_evening: Evening { day: 0, log, cost: 0, pay: 0 } }
+  talks = Stall.all.map(_ => Talks.new(edit rng))
+  Game { seed, world, talks, last_evening: Evening { day: 0, log, cost: 0, pay: 0 } }
 }
 
 // The day that's being planned.
@@ -54,9 +64,17 @@ pub fn Game.day(self) -> Int { @last_evening.day + 1 }
 
 pub fn Game.ending(self) -> Ending? { contract.ending(@last_evening.day, @warnings) }
 
+// Whether the birds, with all that they expect, and the mess on the ground are just as they were.
+spec fn Game.is_undisturbed_since(self, before: Game) -> Bool {
+  identical(@world.flock, before.world.flock)
+    and @world.ground == before.world.ground
+    and @world.droppings == before.world.droppings
+}
+
 pub fn Game.obey(edit self, order: Order) {
   // An order that's refused changes nothing.
   claim if fails { identical(self, old self) }
+  claim @is_undisturbed_since(old self) and @purse == old @purse
 
   match order {
     :round(sweeper, span, stops) => @world.crew.rota(sweeper).assign(span, stops)
@@ -66,6 +84,45 @@ pub fn Game.obey(edit self, order: Order) {
     :remove_bin(patch) if not @world.bins.has(patch) => fail Refusal.has_no_bin(patch)
     :remove_bin(patch) => @world.bins.remove(patch)
   }
+}
+
+pub fn Game.talks_with(self, stall: Stall) -> read Talks { @talks[Int(stall)] }
+
+// Returns the stall's present pitch, if its trader will discuss moving to this patch.
+pub fn Game.open_talks(self, stall: Stall, to: Patch) -> Pitch {
+  pitch = @world.market.pitch_of(stall) else fail Refusal.not_arrived(stall)
+  if @talks_with(stall).stage == :finished { fail Refusal.done_talking(stall) }
+  if not @world.market.is_free(to) { fail Refusal.no_room(to) }
+  pitch
+}
+
+pub fn Game.asking_price(self, pitch: Pitch, to: Patch) -> Int {
+  @talks_with(pitch.stall).asking(haggling.compensation(@world, pitch, to))
+}
+
+pub fn Game.offer(edit self, stall: Stall, to: Patch, pounds: Size) -> Reply {
+  // Moving a stall doesn't change what any bird expects.
+  claim @is_undisturbed_since(old self)
+
+  // A deal moves the stall and costs just what was offered. Otherwise nothing is moved or paid.
+  claim if succeeds and result == :deal {
+    @purse == old @purse - pounds and @world.market.pitches.has(Pitch { stall, patch: to })
+  } else {
+    @purse == old @purse and @world.market == old @world.market
+  }
+
+  claim if fails { identical(self, old self) }
+
+  pitch = @open_talks(stall, to)
+  if pounds > @purse { fail Refusal.cannot_afford(pounds) }
+
+  reply = @talks[Int(stall)].answer(haggling.compensation(@world, pitch, to), pounds)
+  if reply == :deal {
+    @purse -= pounds
+    @world.market.move(stall, to)
+  }
+
+  reply
 }
 
 pub fn Game.play_day(edit self) {
@@ -87,4 +144,5 @@ pub fn Game.play_day(edit self) {
   @warnings = contract.warnings_after(@warnings, log.complaints.total())
   @last_evening = Evening { day, log, cost, pay }
   @world.market.admit_new_stalls(day + 1)
+  for edit talks in @talks { talks.next_day(edit rng) }
 }

@@ -1,11 +1,13 @@
 // The conversation with the player: a line comes in, and text goes out.
 import ./commands { Query, Verb }
 import ./contract
+import ./dialogue
 import ./game { Game, Order, Refusal }
 import ./maps
 import ./plans
 import ./reports
-import ./square { patch_name }
+import ./square { Patch, patch_name }
+import ./stalls { Stall }
 
 pub data Answer { text: Text, is_last: Bool = false }
 
@@ -39,6 +41,11 @@ fn show(game: Game, query: Query) -> Text {
     :map => maps.plan(game.world)
     :plan => plans.standing_orders(game)
     :report => reports.evening(game)
+    :stalls => dialogue.stalls(game)
+    :price(stall, to) => {
+      pitch = game.open_talks(stall, to) catch refusal { return explain(game, refusal) }
+      dialogue.quote(game, pitch, to)
+    }
   }
 }
 
@@ -47,6 +54,9 @@ fn explain(game: Game, refusal: Refusal) -> Text {
     :has_bin(patch) => "There's already a bin at {patch_name(patch)}."
     :has_no_bin(patch) => "There's no bin at {patch_name(patch)}."
     :cannot_afford(pounds) => "That would cost £{pounds}, and you have only £{game.purse}."
+    :not_arrived(stall) => "{stall.trader} won't be here until day {stall.first_day}."
+    :done_talking(stall) => "{stall.trader} has done enough talking for today."
+    :no_room(patch) => "There's no room for a stall at {patch_name(patch)}."
   }
 }
 
@@ -58,6 +68,11 @@ fn give(edit game: Game, order: Order) -> Text {
   }
 
   "{change}\n{plans.cost(game)}"
+}
+
+fn offer(edit game: Game, stall: Stall, to: Patch, pounds: Size) -> Text {
+  reply = game.offer(stall, to, pounds) catch refusal { return explain(game, refusal) }
+  dialogue.reply(stall, to, pounds, reply)
 }
 
 fn play_day(edit game: Game) -> Answer {
@@ -78,6 +93,7 @@ pub fn respond(edit game: Game, line: Str) -> Answer {
   command = commands.parse(line) catch mistake { return Answer { text: mistake.advice } }
   match command {
     :give(order) => Answer { text: give(edit game, order) }
+    :offer(stall, to, pounds) => Answer { text: offer(edit game, stall, to, pounds) }
     :show(query) => Answer { text: show(game, query) }
     :go => play_day(edit game)
     :quit => Answer { text: "You hang up your broom, with £{game.purse}.", is_last: true }

@@ -29,3 +29,19 @@ test "the flock learns the sweeper's timetable" {
   expect early.expects(at("C2"), 8) == 0 and early.expects(at("C2"), 9) > 15
   expect late.expects(at("C2"), 9) == 0 and late.expects(at("C2"), 8) > 15
 }
+
+test "birds keep calling at the old pitch, and are slow to give up on it" {
+  seed = each(1..=3)
+  var world = settled(seed, none), rng = random.stream(seed, 1)
+  before = world.flock.expects(at("C2"), 8)
+  world.market.move(:bakery, at("G5"))
+  world.ground = litter.clean_ground()
+  for day in 1..=30 {
+    _ = world.run_day(edit rng)
+    expect world.ground[at("C2")].dropped == 0
+    if day == 1 { expect 4 * world.flock.expects(at("C2"), 8) > 3 * before }
+    if day <= 14 { expect world.flock.vain_visits(at("C2")) > 5 }
+  }
+
+  expect 4 * world.flock.expects(at("C2"), 8) < before
+}
