@@ -6,7 +6,16 @@ import ./stalls { Stall }
 import ./sweepers { Sweeper }
 
 // Something to look at, which never changes the game.
-pub type Query = help | map | plan | report | stalls | price(Stall, Patch)
+pub type Query =
+  | help
+  | map
+  | plan
+  | report
+  | stalls
+  | price(Stall, Patch)
+  | birds
+  | habits
+  | diary(name: Text)
 
 pub type Command = give(Order) | offer(Stall, Patch, pounds: Size) | show(Query) | go | quit
 
@@ -23,6 +32,9 @@ pub table Verb | usage: Str             | purpose: Str {
   plan         | "plan"                 | "the standing orders"
   report       | "report"               | "last evening's maps again"
   stalls       | "stalls"               | "who sells what, where and when"
+  habits       | "habits"               | "where and when the flock expects to eat"
+  birds        | "birds"                | "the pigeons by name"
+  watch        | "watch Dot"            | "where one pigeon went, and why"
   map          | "map"                  | "the square"
   help         | "help"                 | "this list"
   quit         | "quit"                 | "leave the game"
@@ -70,6 +82,9 @@ pub fn parse(line: Str) -> Command {
     (:ask, [what, place]) => :show(:price(stall(what), patch(place)))
     (:offer, [what, place, amount]) => :offer(stall(what), patch(place), pounds(amount))
     (:stalls, []) => :show(:stalls)
+    (:habits, []) => :show(:habits)
+    (:birds, []) => :show(:birds)
+    (:watch, [name]) => :show(:diary(name))
     (:go, []) => :go
     (:plan, []) => :show(:plan)
     (:report, []) => :show(:report)

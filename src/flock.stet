@@ -37,6 +37,10 @@ fn newcomer(name: Str, edit rng: Rng) -> Pigeon {
   Pigeon.new(name, perches[0].patch(), perches[1].patch())
 }
 
+pub fn Flock.named(self, name: Str) -> read Pigeon? {
+  @birds.first_where(bird => bird.name.equals_no_case_ascii(name))
+}
+
 pub fn Flock.eaten_today(self) -> Int { @birds.sum(bird => bird.eaten_today()) }
 
 // A well fed flock attracts a newcomer, and a starving one loses its hungriest bird.

@@ -23,6 +23,8 @@ pub type Reason = remembers_meal | follows(bird: Int) | waits_near(meal: Patch) 
 
 pub data Choice { patch: Patch, reason: Reason }
 
+pub fn Choice.is_perch(self) -> Bool { @reason is :waits_near(_) | :roams | :rests }
+
 pub type Mind {
   meals: [[Strength; patch_count]; hour_count],
   pub readonly perches: List<Patch>,

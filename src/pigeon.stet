@@ -116,7 +116,7 @@ pub fn Pigeon.act(
   if not (@is_eating() and @is_hungry() and ground[@patch].crumbs > 0) {
     chosen = @mind.choose(@patch, time.hour, @is_hungry(), seen, edit rng)
     has_stopped = @fly(chosen.patch, ground, edit rng)
-    is_perching = not has_stopped and chosen.reason is :waits_near(_) | :roams | :rests
+    is_perching = not has_stopped and chosen.is_perch()
     choice = chosen
   }
 

@@ -1,4 +1,5 @@
 // The conversation with the player: a line comes in, and text goes out.
+import ./birdwatching
 import ./commands { Query, Verb }
 import ./contract
 import ./dialogue
@@ -41,6 +42,13 @@ fn show(game: Game, query: Query) -> Text {
     :map => maps.plan(game.world)
     :plan => plans.standing_orders(game)
     :report => reports.evening(game)
+    :habits => birdwatching.habits(game.world.flock)
+    :birds => birdwatching.roll_call(game.world.flock)
+    :diary(name) => {
+      bird =
+        game.world.flock.named(name) else return "No pigeon has that name. Type birds to list them."
+      birdwatching.diary(game.world.flock, bird)
+    }
     :stalls => dialogue.stalls(game)
     :price(stall, to) => {
       pitch = game.open_talks(stall, to) catch refusal { return explain(game, refusal) }

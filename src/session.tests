@@ -47,3 +47,14 @@ test "an offer needs a trader, a free patch and the money" {
   taken = each("C2", "C4", "D3")
   expect say(edit game, "offer fruit {taken} 50") == "There's no room for a stall at {taken}."
 }
+
+test "every pigeon on the roll can be watched" {
+  var game = Game.new(1)
+  for bird in copy game.world.flock.birds {
+    expect say(edit game, "birds").contains("\n{bird.name} ")
+    expect say(edit game, "watch {bird.name}").starts_with("{bird.name}'s day:\n   7:00  ")
+  }
+
+  expect say(edit game, "watch nobody") == "No pigeon has that name. Type birds to list them."
+  expect say(edit game, "habits").contains("\nC2 ")
+}
