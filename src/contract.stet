@@ -5,6 +5,7 @@ import ./world { World }
 pub const season_days = 28
 pub const first_purse = 100
 pub const daily_fee = 80
+pub const occasion_bonus = 25
 pub const bin_rent = 3
 
 // A day with this many complaints earns a warning, and too many in a row end the job.

@@ -24,6 +24,11 @@ pub fn Droppings.scrub(edit self, patch: Patch, most: Size) {
   @counts[patch] -= min(most, @counts[patch])
 }
 
+// Rain washes off half of what's on each patch.
+pub fn Droppings.wash(edit self) {
+  for patch in square.patches { @scrub(patch, @on(patch).ceil_div(2)) }
+}
+
 test "scrubbing stops when the patch is clean" {
   var droppings = Droppings.new()
   statue = square.at("G1")

@@ -1,5 +1,6 @@
 // A season as the keeper: the days, the purse, and the orders that can be given between days.
 import random
+import ./calendar { Conditions }
 import ./contract { Ending }
 import ./haggling { Reply, Talks }
 import ./hours { Hour, Span }
@@ -41,6 +42,7 @@ pub type Game {
   pub readonly world: World,
   talks: List<Talks>,  // for each stall
   pub readonly last_evening: Evening,
+  pub readonly conditions: Conditions,  // of the day that's being planned
   pub readonly purse: Int = contract.first_purse,
   pub readonly warnings: Int = 0,  // in a row
 }
@@ -54,9 +56,10 @@ pub fn Game.new(seed: Int) -> Game {
   }
 
   for place in inherited_bins.words() { world.bins.place(square.at(place)) }
-  for _ in 0..days_of_history { log = world.run_day(edit rng) }
+  for _ in 0..days_of_history { log = world.run_day(calendar.ordinary_day, edit rng) }
   talks = Stall.all.map(_ => Talks.new(edit rng))
-  Game { seed, world, talks, last_evening: Evening { day: 0, log, cost: 0, pay: 0 } }
+  conditions = calendar.draw_conditions(1, edit rng)
+  Game { seed, world, talks, conditions, last_evening: Evening { day: 0, log, cost: 0, pay: 0 } }
 }
 
 // The day that's being planned.
@@ -138,11 +141,13 @@ pub fn Game.play_day(edit self) {
 
   day = @day()
   var rng = random.stream(@seed, day)
-  log = @world.run_day(edit rng)
-  pay = contract.pay(log.complaints.total())
+  log = @world.run_day(@conditions, edit rng)
+  bonus = if log.has_pleased_guests() { contract.occasion_bonus } else { 0 }
+  pay = contract.pay(log.complaints.total()) + bonus
   @purse += pay - cost
   @warnings = contract.warnings_after(@warnings, log.complaints.total())
   @last_evening = Evening { day, log, cost, pay }
+  @conditions = calendar.draw_conditions(day + 1, edit rng)
   @world.market.admit_new_stalls(day + 1)
   for edit talks in @talks { talks.next_day(edit rng) }
 }

@@ -25,3 +25,17 @@ test "a keeper who leaves it all to the pigeons is dismissed within the week" {
   while game.ending() is none { game.play_day() }
   expect game.ending() == :dismissed and game.last_evening.day <= 7
 }
+
+test "the wedding pays its bonus only if the steps are clean when it begins" {
+  is_scrubbed = each(true, false)
+  var game = Game.new(1)
+  game.conditions = Conditions { ..calendar.ordinary_day, occasion: :wedding }
+  for _ in 0..20 { game.world.ground[square.at("C1")].add(:wrapper) }
+  for sweeper in Sweeper.all { game.obey(:rest(sweeper, all_day)) }
+
+  span = if is_scrubbed { Span { from: 9, until: 11 } } else { Span { from: 11, until: 13 } }
+  game.obey(:round(:bram, span, [square.at("C1")]))
+  game.play_day()
+  bonus = game.last_evening.pay - max(80 - game.last_evening.log.complaints.total(), 0)
+  expect bonus == if is_scrubbed { 25 } else { 0 }
+}

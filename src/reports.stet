@@ -1,5 +1,6 @@
 // What the player reads each morning and evening, and at the end.
 import ./bins
+import ./calendar { Occasion }
 import ./complaints { Cause }
 import ./contract { Ending }
 import ./game { Game }
@@ -57,6 +58,17 @@ fn charts(world: World, log: DayLog) -> Text {
   "{top}\n\n{bottom}\n"
 }
 
+fn occasion_account(log: DayLog) -> Text? {
+  (occasion, mess) = try log.occasion
+  if log.has_pleased_guests() {
+    return "All went well at {occasion.title}, so your pay has a bonus of £{contract.occasion_bonus}."
+  }
+
+  scraps = (mess.crumbs + mess.wrappers).with_noun("scrap", "scraps")
+  droppings = mess.droppings.with_noun("dropping", "droppings")
+  "No bonus: the guests at {occasion.title} found {scraps} and {droppings}."
+}
+
 fn pay_slip(game: Game) -> Text {
   evening = game.last_evening
   slip = "The town paid £{evening.pay}, and the day cost £{evening.cost}."
@@ -82,12 +94,27 @@ pub fn evening(game: Game) -> Text {
     bin_account(log),
     flock_account(world, log),
   ]
+  if occasion_account(log) is some(account) { lines.push(account) }
   if day > 0 { lines.push(pay_slip(game)) }
   lines.join("\n")
 }
 
+fn notice(occasion: Occasion, today: Int) -> Text {
+  when = if occasion.day == today { "Today" } else { "On day {occasion.day}" }
+  "{when} at {occasion.hour}:00, {occasion.venue.title} will host {occasion.title}.\n"
+    + "There's £{contract.occasion_bonus} for you if {square.patch_name(occasion.venue.patch())} is presentable as it begins."
+}
+
 pub fn morning(game: Game) -> Text {
-  var lines: List<Text> = ["=== Day {game.day()} of {contract.season_days} ==="]
+  var lines: List<Text> = [
+    "=== {game.conditions.weekday.title}, day {game.day()} of {contract.season_days} ===",
+    "It will be {game.conditions.weather.forecast}.",
+  ]
+  if game.conditions.weekday == :saturday { lines.push("Saturday is the big market.") }
+  if calendar.coming_occasion(game.day()) is some(occasion) {
+    lines.push(notice(occasion, game.day()))
+  }
+
   for pitch in game.world.market.pitches {
     if pitch.stall.first_day == game.day() {
       lines.push(

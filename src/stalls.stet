@@ -75,11 +75,12 @@ fn nearest_seat(patch: Patch) -> Patch {
 }
 
 // What the customers throw away in a quarter of an hour. A busier pitch has more of them.
-pub fn Market.rubbish(self, hour: Hour, edit rng: Rng) -> List<Rubbish> {
+pub fn Market.rubbish(self, hour: Hour, crowd: F64, edit rng: Rng) -> List<Rubbish> {
   var pieces = List<Rubbish>()
   for pitch in @pitches {
-    for _ in 0..pitch.stall.busyness(hour) {
-      if not rng.chance(F64(square.footfall(pitch.patch) + 3) / 8.0) { continue }
+    chance = crowd * F64(square.footfall(pitch.patch) + 3) / 16.0
+    for _ in 0..2 * pitch.stall.busyness(hour) {
+      if not rng.chance(chance) { continue }
       scrap: Scrap = if rng.chance(pitch.stall.edible) { :crumb } else { :wrapper }
       pieces.push(Rubbish { scrap, patch: where_dropped(pitch.patch, edit rng) })
     }

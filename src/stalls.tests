@@ -3,7 +3,7 @@ import ./hours { closing, hour_count }
 fn rubbish_from(stall: Stall, place: Str, hour: Hour) -> List<Rubbish> {
   market = Market { pitches: [Pitch { stall, patch: square.at(place) }] }
   var rng = random.new(1), pieces = List<Rubbish>()
-  for _ in 0..100 { pieces.append(market.rubbish(hour, edit rng)) }
+  for _ in 0..100 { pieces.append(market.rubbish(hour, 1.0, edit rng)) }
   pieces
 }
 

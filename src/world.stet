@@ -1,6 +1,7 @@
 // Everything that's in the square, and how a day passes there.
 import random { Rng }
 import ./bins { Bin, Bins }
+import ./calendar { Conditions, Occasion }
 import ./complaints { Complaints, Mess }
 import ./droppings { Droppings }
 import ./flock { Flock, News }
@@ -24,6 +25,11 @@ pub data DayLog {
   flock_news: News? = none,
   complaints: Complaints = Complaints.new(),
   bins: List<Bin> = [],
+  occasion: (Occasion, Mess)? = none,  // with what the guests found
+}
+
+pub fn DayLog.has_pleased_guests(self) -> Bool {
+  @occasion is some((_, mess)) and mess.eyesore() == 0
 }
 
 pub fn World.new(edit rng: Rng) -> World {
@@ -32,8 +38,8 @@ pub fn World.new(edit rng: Rng) -> World {
   world
 }
 
-fn World.drop_rubbish(edit self, hour: Hour, edit rng: Rng) {
-  for piece in @market.rubbish(hour, edit rng) {
+fn World.drop_rubbish(edit self, hour: Hour, crowd: F64, edit rng: Rng) {
+  for piece in @market.rubbish(hour, crowd, edit rng) {
     if not @bins.collect(piece, edit rng) { @ground[piece.patch].add(piece.scrap) }
   }
 }
@@ -61,17 +67,22 @@ pub fn World.mess(self, patch: Patch) -> Mess {
   }
 }
 
-pub fn World.run_day(edit self, edit rng: Rng) -> DayLog {
+pub fn World.run_day(edit self, conditions: Conditions, edit rng: Rng) -> DayLog {
   for edit tally in @ground { tally = tally.next_day() }
   @bins.next_day()
+  if conditions.weather == :rain { @droppings.wash() }
 
   var log = DayLog { flock_news: @flock.wake(edit rng) }
   routes = Sweeper.all.map(sweeper => @crew.rota(sweeper).route())
   for hour in opening..closing {
+    if conditions.occasion is some(occasion) and occasion.hour == hour {
+      log.occasion = (occasion, @mess(occasion.venue.patch()))
+    }
+
     @flock.begin_hour(hour)
     for quarter in 0..quarters {
       time = Time { hour, quarter }
-      @drop_rubbish(hour, edit rng)
+      @drop_rubbish(hour, conditions.crowd(), edit rng)
       brooms = @sweep(routes, time)
       @flock.act(time, brooms, edit @ground, edit @droppings, edit rng)
     }

@@ -1,3 +1,4 @@
+import ./calendar
 import ./hours { Span }
 import ./square { at }
 
@@ -5,7 +6,7 @@ import ./square { at }
 fn settled(seed: Int, swept: Span?) -> World {
   var rng = random.new(seed), world = World.new(edit rng)
   if swept is some(span) { world.crew.rota(:ada).assign(span, [at("C2")]) }
-  for _ in 0..10 { _ = world.run_day(edit rng) }
+  for _ in 0..10 { _ = world.run_day(calendar.ordinary_day, edit rng) }
   world
 }
 
@@ -37,11 +38,20 @@ test "birds keep calling at the old pitch, and are slow to give up on it" {
   world.market.move(:bakery, at("G5"))
   world.ground = litter.clean_ground()
   for day in 1..=30 {
-    _ = world.run_day(edit rng)
+    _ = world.run_day(calendar.ordinary_day, edit rng)
     expect world.ground[at("C2")].dropped == 0
     if day == 1 { expect 4 * world.flock.expects(at("C2"), 8) > 3 * before }
     if day <= 14 { expect world.flock.vain_visits(at("C2")) > 5 }
   }
 
   expect 4 * world.flock.expects(at("C2"), 8) < before
+}
+
+test "rain washes off droppings, but never scraps" {
+  var wet = settled(1, none), dry = copy wet, rng = random.new(1)
+  lying = litter.total(wet.ground).lying()
+  _ = wet.run_day(Conditions { weekday: :monday, weather: :rain }, edit rng)
+  _ = dry.run_day(Conditions { weekday: :monday, weather: :cloud }, edit rng)
+  expect 3 * wet.droppings.total() < 2 * dry.droppings.total()
+  expect litter.total(wet.ground).left_over == lying
 }
