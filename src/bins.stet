@@ -14,10 +14,9 @@ pub fn Bins.new() -> Bins { Bins { all: [] } }
 
 pub fn Bins.has(self, patch: Patch) -> Bool { @all.any(bin => bin.patch == patch) }
 
+// A patch holds one bin, so this does nothing if there's one there already.
 pub fn Bins.place(edit self, patch: Patch) {
-  require not @has(patch)
-
-  @all.push(Bin { patch })
+  if not @has(patch) { @all.push(Bin { patch }) }
 }
 
 pub fn Bins.remove(edit self, patch: Patch) { @all.retain(bin => bin.patch != patch) }

@@ -3,7 +3,7 @@ import ./sweepers { Sweeper }
 import ./world { World }
 
 pub const season_days = 28
-pub const first_purse = 100
+pub const first_purse = 150
 pub const daily_fee = 80
 pub const occasion_bonus = 25
 pub const bin_rent = 3
@@ -44,10 +44,10 @@ pub fn ending(days_played: Int, warnings: Int) -> Ending? {
 
 // What the town thinks of a keeper who ends the season with this purse.
 pub table verdict(purse: Int) -> Str {
-  0..=99    => "You're poorer than you began. The pigeons consider you staff."
-  100..=299 => "You scraped by. The town will keep you on, for want of applicants."
-  300..=499 => "A sound season. The traders save you a bun."
-  500..=699 => "A fine season. The square is on this year's postcard."
+  0..=149   => "You're poorer than you began. The pigeons consider you staff."
+  150..=349 => "You scraped by. The town will keep you on, for want of applicants."
+  350..=599 => "A sound season. The traders save you a bun."
+  600..=799 => "A fine season. The square is on this year's postcard."
   else      => "The town votes you a statue. The pigeons have already found it."
 }
 

@@ -13,10 +13,10 @@ import ./world { DayLog, World }
 const days_of_history = 7
 
 const inherited_rounds: List<(Sweeper, Hour, Int, Text)> = [
-  (:ada, 10, 12, "C2 D2 E2 F2 E3 E4 D4 C4"),
-  (:ada, 15, 18, "F4 E4 D5 C4 B3 C2 D2 E2 F2 F3"),
-  (:bram, 15, 19, "C1 B2 B3 B4 C4 D3 E3 F4 E5 D5"),
-  (:cleo, 12, 15, "E2 F2 E3 E4 F4 E3"),
+  (:ada, 10, 13, "B1 D1 D2 E2 F2 E3 E4 D4 B4 B3"),
+  (:bram, 9, 11, "B2 C1 D2 D3 C4 B4 B4 B3"),
+  (:bram, 15, 19, "B4 B4 C5 D5 E5 F4 F4 E3 D3 D3 C2 C1 B2 B3 B4"),
+  (:cleo, 13, 17, "E4 F5 F4 F3 F2 E2 E3 E4"),
 ]
 
 const inherited_bins = "E2 C3"

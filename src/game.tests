@@ -7,11 +7,12 @@ test "a day costs its wages and rent, and pays the fee less the complaints" {
   game.obey(:round(:cleo, Span { from: 9, until: 10 }, [0]))
   game.play_day()
   complaints = game.last_evening.log.complaints.total()
-  expect game.purse == 100 - (3 * 3 + 2 + 2 * 3) + max(80 - complaints, 0)
+  expect game.purse == 150 - (3 * 3 + 2 + 2 * 3) + max(80 - complaints, 0)
 }
 
 test "the market doesn't open on orders that the purse can't cover" {
   var game = Game.new(1)
+  game.purse = 100
   for sweeper in Sweeper.all { game.obey(:round(sweeper, all_day, [0])) }
   expect game.play_day() fails Refusal.cannot_afford(102)
   game.obey(:rest(:cleo, Span { from: 7, until: 8 }))
@@ -38,4 +39,10 @@ test "the wedding pays its bonus only if the steps are clean when it begins" {
   game.play_day()
   bonus = game.last_evening.pay - max(80 - game.last_evening.log.complaints.total(), 0)
   expect bonus == if is_scrubbed { 25 } else { 0 }
+}
+
+test "the inherited orders give a fair start, but don't last the season" {
+  var game = Game.new(each(1..=3))
+  while game.ending() is none { game.play_day() }
+  expect game.ending() == :dismissed and game.last_evening.day > 14
 }

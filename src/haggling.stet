@@ -29,7 +29,7 @@ fn is_rival(other: Pitch, stall: Stall, patch: Patch) -> Bool {
 // What the concern adds to the worth of a pitch, in pounds.
 fn worth(world: World, stall: Stall, patch: Patch, concern: Concern) -> Int {
   match concern {
-    :passers_by => 12 * square.footfall(patch)
+    :passers_by => 8 * square.footfall(patch)
     :perch => if square.is_perch(patch) { -8 } else { 0 }
     :droppings => -world.droppings.on(patch)
     :rivals => -6 * world.market.pitches.count(other => is_rival(other, stall, patch))

@@ -24,7 +24,7 @@ test "the price follows what the trader gains and loses" {
   var rng = random.new(1)
   world = World.new(edit rng)
   bakery = Pitch { stall: :bakery, patch: at("C2") }
-  expect compensation(world, bakery, at("B1")) == 8 + 12          // fewer passers-by
+  expect compensation(world, bakery, at("B1")) == 8 + 8           // fewer passers-by
   expect compensation(world, bakery, at("B2")) == 8 + 8           // under the lamp
   expect compensation(world, bakery, at("D4")) == 8 + 10 + 2 * 6  // off the church, by two rivals
   expect compensation(world, Pitch { stall: :flowers, patch: at("E2") }, at("C3")) == 0

@@ -8,7 +8,7 @@ test "the game stops at quit, or when its input ends" with scenarios {
     ended = run_command("--seed 1", input: "")
     expect ended.exit_code == 0 and ended.stdout.contains("^tower")
     expect run_command("--seed 1", input: "quit\nmap\n").stdout
-      == "{ended.stdout}You hang up your broom, with £100.\n\n"
+      == "{ended.stdout}You hang up your broom, with £150.\n\n"
   })
 }
 

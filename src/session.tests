@@ -29,11 +29,11 @@ test "a trader names a price, moves for it, and moves only once a day" {
   expect say(edit game, "ask bakery b1") == """
     Mrs Okafor looks over B1.
       "I'd lose passing trade."
-      "I'd want £20."
-    To close the deal: offer bakery B1 20
+      "I'd want £16."
+    To close the deal: offer bakery B1 16
     """
-  expect say(edit game, "offer bakery b1 20").contains("shakes on £20")
-  expect game.purse == 80 and say(edit game, "stalls").contains("Mrs Okafor  B1")
+  expect say(edit game, "offer bakery b1 16").contains("shakes on £16")
+  expect game.purse == 134 and say(edit game, "stalls").contains("Mrs Okafor  B1")
   expect say(edit game, "offer bakery c2 20") == "Mrs Okafor has done enough talking for today."
   _ = say(edit game, "go")
   expect say(edit game, "offer bakery c2 0").contains("shakes on £0")
@@ -42,7 +42,7 @@ test "a trader names a price, moves for it, and moves only once a day" {
 test "an offer needs a trader, a free patch and the money" {
   var game = Game.new(1)
   expect say(edit game, "offer chips a1 5") == "Big Sal won't be here until day 8."
-  expect say(edit game, "offer fruit a1 101") == "That would cost £101, and you have only £100."
+  expect say(edit game, "offer fruit a1 151") == "That would cost £151, and you have only £150."
 
   taken = each("C2", "C4", "D3")
   expect say(edit game, "offer fruit {taken} 50") == "There's no room for a stall at {taken}."

@@ -5,9 +5,9 @@ import ./square { Patch }
 // In a quarter of an hour, a sweeper clears up to `broom` scraps and `brush` droppings. The wage is
 // in pounds an hour.
 pub table Sweeper | title: Str | broom: Size | brush: Size | wage: Int {
-  ada             | "Ada"      | 12          | 1           | 3
-  bram            | "Bram"     | 6           | 5           | 3
-  cleo            | "Cleo"     | 6           | 1           | 2
+  ada             | "Ada"      | 12          | 2           | 3
+  bram            | "Bram"     | 4           | 5           | 3
+  cleo            | "Cleo"     | 5           | 1           | 2
 }
 
 // One sweeper's stops for each hour from opening. An hour with no stops is time off.
