@@ -22,12 +22,12 @@ pub type Command = give(Order) | offer(Stall, Patch, pounds: Size) | show(Query)
 pub data Mistake { advice: Text }
 
 pub table Verb | usage: Str             | purpose: Str {
-  round        | "round ada 9-12 B4 C2" | "walk these stops in a loop, sweeping a patch every 15 minutes"
+  round        | "round ada 9-12 B4 C2" | "walk these stops in a loop, a patch every 15 minutes"
   rest         | "rest ada [9-12]"      | "give a sweeper these hours off, or the whole day"
-  bin          | "bin E2"               | "hire a bin, which catches rubbish on its patch and next to it"
+  bin          | "bin E2"               | "hire a bin, which serves its patch and those beside it"
   unbin        | "unbin E2"             | "send a bin back"
   ask          | "ask bakery B1"        | "hear what a trader would want for moving there"
-  offer        | "offer bakery B1 15"   | "offer that many pounds; they may take less than they ask"
+  offer        | "offer bakery B1 15"   | "offer pounds for it; they may take less than they ask"
   go           | "go"                   | "open the market, and see the evening's maps"
   plan         | "plan"                 | "the standing orders"
   report       | "report"               | "last evening's maps again"

@@ -39,7 +39,7 @@ pub fn quote(game: Game, pitch: Pitch, to: Patch) -> Text {
 pub fn reply(stall: Stall, to: Patch, offer: Int, reply: Reply) -> Text {
   match reply {
     :deal => "{stall.trader} shakes on £{offer}, and wheels the stall to {patch_name(to)}."
-      + " Nobody tells the pigeons."
+      + "\nNobody tells the pigeons."
     :counter(pounds) => "{stall.trader} frowns. \"Make it £{pounds}. I'll hear one more offer.\""
     :walks_off => "{stall.trader} turns away. \"Try me tomorrow.\""
     :insulted => "{stall.trader} is insulted, and won't forget it. \"Good day to you.\""

@@ -15,7 +15,26 @@ fn complaint_account(log: DayLog) -> Text {
   causes = Cause.all
     .filter(cause => log.complaints.by_cause[Int(cause)] > 0)
     .map(cause => "{log.complaints.by_cause[Int(cause)]} about {cause.name}")
-  "Complaints: {log.complaints.total()} ({causes.join(", ")})."
+  "Complaints: {log.complaints.total()} ({causes.join(", ")}).\n{worst_patches(log)}"
+}
+
+table how_often(sweeps: Int) -> Text {
+  0    => "never swept"
+  1    => "swept once"
+  2    => "swept twice"
+  else => "swept {sweeps} times"
+}
+
+// Names the patches that drew the most complaints, so that the player knows where to start.
+fn worst_patches(log: DayLog) -> Text {
+  worst = square.patches
+    .filter(patch => log.complaints.by_patch[patch] > 0)
+    .sorted_by(patch => -log.complaints.by_patch[patch])
+  named = worst.first_items(3).map(patch => {
+    "{square.patch_name(patch)} ({how_often(log.sweeps.count(swept => swept == patch))})"
+  })
+
+  "Worst: {named.join(", ")}."
 }
 
 fn scrap_account(world: World) -> Text {

@@ -1,9 +1,11 @@
 // The conversation with the player: a line comes in, and text goes out.
+import ./bins
 import ./birdwatching
 import ./commands { Query, Verb }
 import ./contract
 import ./dialogue
 import ./game { Game, Order, Refusal }
+import ./hours
 import ./maps
 import ./plans
 import ./reports
@@ -18,8 +20,10 @@ pub fn welcome(game: Game) -> Text {
 
     For {contract.season_days} days, the town will pay you £{contract.daily_fee} a day, less £1 for each complaint.
     Sweepers and bins come out of your purse, and what's left at the end is yours.
+    {contract.warnings_for_dismissal} days running with {contract.complaints_for_warning} complaints or more, and you're out.
+
     Pigeons eat crumbs for nothing, but they remember where and when they ate, and
-    they foul whatever is beneath their perches.
+    they foul whatever is beneath their perches. Sweepers shoo them off.
 
     {maps.plan(game.world)}
 
@@ -33,7 +37,15 @@ pub fn welcome(game: Game) -> Text {
 }
 
 fn help() -> Text {
-  Verb.all.map(verb => "  {verb.usage.pad_end(22)}{verb.purpose}").join("\n")
+  verbs = Verb.all.map(verb => "  {verb.usage.pad_end(22)}{verb.purpose}").join("\n")
+  """
+    {verbs}
+
+    The market is open from {hours.opening} to {hours.closing}. A round replaces that sweeper's orders for
+    those hours only. Sweepers clean each patch that they cross, and empty its bin.
+    Name a stop twice to linger there. A bin holds {bins.capacity} pieces, and costs £{contract.bin_rent} a day.
+    On a map, 2h means 200 or so, and ## means 1,000 or more.
+    """
 }
 
 fn show(game: Game, query: Query) -> Text {
@@ -80,7 +92,8 @@ fn give(edit game: Game, order: Order) -> Text {
 
 fn offer(edit game: Game, stall: Stall, to: Patch, pounds: Size) -> Text {
   reply = game.offer(stall, to, pounds) catch refusal { return explain(game, refusal) }
-  dialogue.reply(stall, to, pounds, reply)
+  said = dialogue.reply(stall, to, pounds, reply)
+  if reply == :deal { "{said}\n{plans.cost(game)}" } else { said }
 }
 
 fn play_day(edit game: Game) -> Answer {

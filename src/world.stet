@@ -25,6 +25,7 @@ pub data DayLog {
   flock_news: News? = none,
   complaints: Complaints = Complaints.new(),
   bins: List<Bin> = [],
+  sweeps: List<Patch> = [],            // a patch for each time that one was swept
   occasion: (Occasion, Mess)? = none,  // with what the guests found
 }
 
@@ -85,6 +86,7 @@ pub fn World.run_day(edit self, conditions: Conditions, edit rng: Rng) -> DayLog
       @drop_rubbish(hour, conditions.crowd(), edit rng)
       brooms = @sweep(routes, time)
       @flock.act(time, brooms, edit @ground, edit @droppings, edit rng)
+      log.sweeps.extend(brooms)
     }
 
     for patch in square.patches { log.complaints.look_at(patch, hour, @mess(patch)) }
