@@ -53,7 +53,7 @@ fn intention(flock: Flock, choice: Choice) -> Text {
     :remembers_meal => "remembers a meal at {place}"
     :follows(bird) => "sees {flock.birds[bird].name} eating at {place}"
     :waits_near(meal) => "has an eye on {patch_name(meal)}"
-    :roams => "has nowhere to be"
+    :roams => "tries a change of scene"
     :rests => "is full"
   }
 }

@@ -19,4 +19,4 @@ expect told(:waits_near(at("C2")), "B2", "B2", :perched)
   == "has an eye on C2, and perches on the lamp post"
 
 expect told(:roams, "B4", "B4", :ate(1))
-  == "has nowhere to be, but drops onto crumbs at B4 and eats 1"
+  == "tries a change of scene, but drops onto crumbs at B4 and eats 1"

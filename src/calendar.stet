@@ -22,9 +22,9 @@ pub table Weather | forecast: Str                                    | crowd: F6
 
 // The town pays a bonus if the venue is presentable when the occasion begins.
 pub table Occasion | title: Str               | venue: Landmark | hour: Hour | day: Int {
-  wedding          | "a wedding"              | :church         | 11         | 6
+  wedding          | "the Pym wedding"        | :church         | 11         | 6
   luncheon         | "the mayor's luncheon"   | :cafe           | 14         | 12
-  concert          | "a brass band concert"   | :tree           | 12         | 20
+  concert          | "the band concert"       | :tree           | 12         | 20
   judgement        | "the Tidy Towns judging" | :tower          | 15         | 27
 }
 

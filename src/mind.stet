@@ -6,7 +6,8 @@ import ./hours { Hour, closing, hour_count, opening }
 import ./square { Patch, distance, patch_count }
 
 pub const full_strength = 1000
-const faint = 40  // A weaker memory isn't worth a flight.
+const faint = 40                   // A weaker memory isn't worth a flight.
+const setbacks_before_roaming = 2  // in one hour
 
 // These compete with the strengths of memories.
 const pull_of_perch = 200
@@ -102,12 +103,14 @@ fn Mind.perch_nearest(self, patch: Patch) -> Patch {
   @perches.min_by(perch => distance(perch, patch)) else panic("a bird knows its home")
 }
 
-// A hungry bird waits near its likeliest meal. If it expects none, it roams from perch to perch.
+// A hungry bird waits near its likeliest meal. If it expects none, it roams from perch to perch,
+// and so may one that keeps being let down. Without that, a stall in a corner would never be found.
 fn Mind.choose_perch(self, hour: Hour, edit rng: Rng) -> Choice {
   claim @perches.has(result.patch) and result.reason is :waits_near(_) | :roams
 
   meal = square.patches.max_by(patch => @pull(patch, hour)) else panic("the square has patches")
-  if @pull(meal, hour) >= faint {
+  is_restless = @tried.size >= setbacks_before_roaming and rng.chance(0.5)
+  if @pull(meal, hour) >= faint and not is_restless {
     Choice { patch: @perch_nearest(meal), reason: :waits_near(meal) }
   } else {
     Choice { patch: @perches[rng.below(@perches.size)], reason: :roams }

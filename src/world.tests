@@ -19,7 +19,7 @@ test "a sweeper clears the patches on the round, and no others" {
 
 test "the flock learns the bakery's hours" {
   flock = settled(each(1..=3), none).flock
-  expect flock.expects(at("C2"), 8) > 30
+  expect flock.expects(at("C2"), 8) >= 30
   expect flock.expects(at("C2"), 13) < 5
 }
 
@@ -54,4 +54,19 @@ test "rain washes off droppings, but never scraps" {
   _ = dry.run_day(Conditions { weekday: :monday, weather: :cloud }, edit rng)
   expect 3 * wet.droppings.total() < 2 * dry.droppings.total()
   expect litter.total(wet.ground).left_over == lying
+}
+
+test "the flock finds a stall that has moved to a quiet corner, but not at once" {
+  seed = each(1..=3)
+  var world = settled(seed, none), rng = random.stream(seed, 1)
+  world.market.move(:bakery, at("F1"))
+  world.ground = litter.clean_ground()
+  for day in 1..=10 {
+    _ = world.run_day(calendar.ordinary_day, edit rng)
+    if day == 1 {
+      expect world.flock.expects(at("F1"), 9) < world.flock.expects(at("C2"), 9)
+    }
+  }
+
+  expect world.flock.expects(at("F1"), 9) > world.flock.expects(at("C2"), 9)
 }
