@@ -59,13 +59,14 @@ pub fn Pigeon.begin_hour(edit self, hour: Hour) {
 fn Pigeon.is_hungry(self) -> Bool { @crop < crop_size }
 
 fn Pigeon.notices_crumbs(self, ground: Ground, edit rng: Rng) -> Bool {
-  @is_hungry() and rng.chance(min(F64(ground[@patch].crumbs) * notice_per_crumb, most_notice))
+  crumbs = ground[@patch].crumbs
+  @is_hungry() and crumbs > 0 and rng.chance(min(F64(crumbs) * notice_per_crumb, most_notice))
 }
 
 // Flies by one of the shortest ways, and learns the perches that it passes. Returns true if it
 // stops for crumbs that it's flying over, which is how the flock finds a new source of food.
 fn Pigeon.fly(edit self, to: Patch, ground: Ground, edit rng: Rng) -> Bool {
-  claim result or @patch == to
+  claim if result { ground[@patch].crumbs > 0 } else { @patch == to }
 
   while @patch != to {
     nearer = square.neighbours(@patch).filter(next => distance(next, to) < distance(@patch, to))
@@ -112,6 +113,17 @@ pub fn Pigeon.act(
   edit droppings: Droppings,
   edit rng: Rng,
 ) {
+  // The flight that goes in the diary is explained by what the bird knew and saw when it set off.
+  claim @diary.last() is some(entry) and entry.patch == @patch and match entry.choice {
+    some(choice) => (old @mind).explains(choice, time.hour, seen)
+    none => @patch == old @patch
+  }
+
+  // It ends up where it chose to, unless it has come down on crumbs.
+  claim if @diary.last()?.choice is some(choice) {
+    @patch == choice.patch or (old ground)[@patch].crumbs > 0
+  }
+
   var choice: Choice? = none, is_perching = false
   if not (@is_eating() and @is_hungry() and ground[@patch].crumbs > 0) {
     chosen = @mind.choose(@patch, time.hour, @is_hungry(), seen, edit rng)

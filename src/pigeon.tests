@@ -45,12 +45,13 @@ test "a sweeper shoos a bird off its food, and the bird remembers" {
 }
 
 test "a bird knows nothing of food that it never flies over" {
-  var scene = Scene {}
+  var scene = Scene { rng: random.new(each(1..=20)) }
   for _ in 0..99 { scene.ground[at("F1")].add(:crumb) }
   scene.wait(100)
   expect scene.bird.diary.all(entry => entry.patch == at("G1"))
 
+  // It notices crumbs only by chance, so it may take many flights to the church and back.
   scene.bird.mind.learn_perch(at("C1"))
-  scene.wait(100)
+  scene.wait(400)
   expect scene.bird.eaten_today() == crop_size
 }

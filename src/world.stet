@@ -69,6 +69,9 @@ pub fn World.mess(self, patch: Patch) -> Mess {
 }
 
 pub fn World.run_day(edit self, conditions: Conditions, edit rng: Rng) -> DayLog {
+  // Each patch's account opens with just the scraps that were lying there the night before.
+  claim every patch: Patch { @ground[patch].left_over == (old @ground)[patch].lying() }
+
   for edit tally in @ground { tally = tally.next_day() }
   @bins.next_day()
   if conditions.weather == :rain { @droppings.wash() }
