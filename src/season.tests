@@ -1,0 +1,116 @@
+// Whole games, played through the same lines that a player would type.
+import ./game { Game }
+import ./hours { Hour }
+import ./session { respond }
+import ./square { Patch, patch_name }
+import ./stalls { Stall }
+import ./sweepers { Sweeper }
+
+// A well formed line, which the game may still refuse.
+type Move =
+  | round(Sweeper, Hour, Hour, Patch, Patch, Patch)
+  | rest(Sweeper)
+  | bin(Patch)
+  | unbin(Patch)
+  | offer(Stall, Patch, pounds: u8)
+  | go
+
+fn typed(move: Move) -> Text {
+  match move {
+    :round(sweeper, one, other, a, b, c) => "round {sweeper.name} {min(one, other)}-{max(one, other) + 1} {patch_name(a)} {patch_name(b)} {patch_name(c)}"
+    :rest(sweeper) => "rest {sweeper.name}"
+    :bin(patch) => "bin {patch_name(patch)}"
+    :unbin(patch) => "unbin {patch_name(patch)}"
+    :offer(stall, to, pounds) => "offer {stall.name} {patch_name(to)} {pounds}"
+    :go => "go"
+  }
+}
+
+fn game_after(seed: Int, moves: [Move]) -> Game {
+  var game = Game.new(seed)
+  for move in moves {
+    if respond(edit game, typed(move)).is_last { break }
+  }
+
+  game
+}
+
+fn rest_everyone(edit game: Game) {
+  for sweeper in Sweeper.all { _ = respond(edit game, typed(:rest(sweeper))) }
+}
+
+test "whatever the orders, the birds and the ground agree on every scrap" (
+  seed: Int,
+  moves: List<Move>,
+) {
+  set_time_limit(120s)
+  var game = Game.new(seed)
+  for move in moves + [Move.go] {
+    (day, before) = (game.day(), copy game.world)
+    is_last = respond(edit game, typed(move)).is_last
+    if game.day() == day { continue }
+
+    ground = copy game.world.ground
+    for patch in square.patches {
+      eaten_here = game.world.flock.birds.sum(bird => bird.diary.sum(entry => {
+        if entry.patch == patch and entry.outcome is :ate(crumbs) { crumbs } else { 0 }
+      }))
+
+      expect ground[patch].eaten == eaten_here
+      expect ground[patch].left_over == before.ground[patch].lying()
+      expect ground[patch].swept == 0 or game.last_evening.log.sweeps.has(patch)
+    }
+
+    if is_last { break }
+  }
+}
+
+test "looking is free, and so is a mistake" (
+  seed: Int,
+  moves: List<Move>,
+  stall: Stall,
+  patch: Patch,
+  noise: Text,
+) {
+  set_time_limit(120s)
+  var game = game_after(seed, moves)
+  before = copy game
+  for line in [
+    "plan",
+    "report",
+    "stalls",
+    "habits",
+    "birds",
+    "watch dot",
+    "map",
+    "help",
+    "ask {stall.name} {patch_name(patch)}",
+    "watch {noise}",
+    "?{noise}",
+    "round ada 9-12 A1 ?{noise}",
+  ] {
+    answer = respond(edit game, line)
+    expect game == before and not answer.is_last and not answer.text.is_blank()
+  }
+}
+
+test "no single day wipes out a habit, even if every stall has gone elsewhere" {
+  var game = Game.new(each(1..=3))
+  before = copy game.world.flock
+  for (stall, to) in [("bakery", "B1"), ("fruit", "B5"), ("noodles", "F5"), ("flowers", "D1")] {
+    expect respond(edit game, "offer {stall} {to} 35").text.contains("shakes on")
+  }
+
+  rest_everyone(edit game)
+  _ = respond(edit game, "round cleo 7-8 C2")
+  _ = respond(edit game, "go")
+  expect game.day() == 2
+  for bird in game.world.flock.birds {
+    was = before.named(bird.name) else continue
+    for patch in square.patches {
+      for hour in hours.opening..hours.closing {
+        expect 4 * bird.mind.expects(patch, hour) >= 3 * was.mind.expects(patch, hour)
+      }
+    }
+  }
+}
