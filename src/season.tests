@@ -114,3 +114,24 @@ test "no single day wipes out a habit, even if every stall has gone elsewhere" {
     }
   }
 }
+
+test "a bird only grows surer of a place and hour by eating there itself" (
+  seed: Int,
+  moves: List<Move>,
+) {
+  set_time_limit(120s)
+  var game = game_after(seed, moves)
+  before = copy game.world.flock
+  _ = respond(edit game, "go")
+  for bird in game.world.flock.birds {
+    for patch in square.patches {
+      for hour in hours.opening..hours.closing {
+        was = before.named(bird.name)?.mind.expects(patch, hour) else 0
+        if bird.mind.expects(patch, hour) <= was { continue }
+        expect bird.diary.any(
+          entry => entry.patch == patch and entry.time.hour == hour and entry.outcome is :ate(_)
+        )
+      }
+    }
+  }
+}
