@@ -13,3 +13,32 @@
 5. I never spend money that I don't have, and I pay just what I was told or what I offered.
 6. An order that's refused changes nothing, and looking at things is free.
 7. The same seed and the same orders give the same game.
+
+## Other rules that a player would notice
+The game's opening text and its `help`, `plan` and `stalls` commands give the fee, the wages, the rent and the stalls' hours.
+
+**The season**
+- The purse starts at £150. A day is paid for before it opens, and its pay is never below £0. A day with no sweepers and no bins is free, so the player is never stuck.
+- Three days running with 60 complaints or more end the game, even on the last day. It also ends at `quit`, or when the input ends.
+- The flock has lived for a week under the last keeper, whose rounds and bins stand until they're changed.
+- Saturday is the busiest day and Sunday the quietest. Sun brings more people. Rain brings fewer, and washes off half of the droppings but no scraps.
+- On days 6, 12, 20 and 27 an occasion pays £25 if its patch has no more mess than people overlook as it begins. It's announced three days ahead.
+
+**Sweepers, bins and complaints**
+- A sweeper starts at the first stop after time off, and then takes one step a quarter of an hour, which may be diagonal. They sweep wrappers before crumbs.
+- A bin can stand on any patch. It catches 80% of the wrappers and 25% of the crumbs that would fall on or beside it, until it's full. Every bin is emptied overnight.
+- People look at each patch once an hour, and overlook 3 points of mess. A scrap is 1 point, and a dropping is 2, or 4 at a stall or a seat. The rest is multiplied by the patch's passers-by, from 1 to 4, and every 50 of that in a day makes a complaint.
+
+**Stalls**
+- Half of a stall's rubbish falls on its patch, and the rest beside it or at the nearest seat. A busier patch makes more.
+- The chip stall arrives on day 8 and the ices on day 15, each on the free patch nearest to its usual one.
+- A stall can stand on any patch without a landmark, or under the lamp post, the bunting or the tram wire.
+- A trader's price depends on passers-by, perches, droppings, rivals and a favourite spot. They always accept the price that they name, and each day have a hidden least price, from 60% to 100% of it.
+- A trader hears two offers a day, and moves once at most. An offer below half of their least ends the day's talks, and adds £4 to their prices for the season.
+
+**Pigeons**
+- A pigeon sees birds up to three patches away, but not past the clock tower or the plane tree. It's drawn most to those that are eating and well fed.
+- It remembers a meal by place and hour, and tries the hours on either side too. Being shooed weakens the memory faster than finding nothing.
+- It holds 5 crumbs and digests one every two hours. The fuller it is, the more it fouls.
+- A hungry bird waits on the perch nearest to its likeliest meal. If it expects none, or keeps being let down, it roams between the perches that it has passed.
+- The flock has 8 to 32 birds. One joins after a day when they ate 8 crumbs each on average, and the hungriest leaves after a day of less than 4.
