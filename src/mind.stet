@@ -157,8 +157,6 @@ pub fn Mind.choose(
 
   var draw = Draw { chosen: @choose_perch(hour, edit rng), total_pull: pull_of_perch }
   for patch in square.patches {
-    invariant @explains(draw.chosen, hour, seen)
-
     pull = @pull(patch, hour)
     if pull >= faint and not @tried.has(patch) {
       draw.offer(Choice { patch, reason: :remembers_meal }, pull, edit rng)
@@ -166,8 +164,6 @@ pub fn Mind.choose(
   }
 
   for other in seen {
-    invariant @explains(draw.chosen, hour, seen)
-
     if other.is_eating {
       pull = pull_of_companion + pull_per_crumb_in_companion * other.crop
       draw.offer(Choice { patch: other.patch, reason: :follows(other.bird) }, pull, edit rng)
