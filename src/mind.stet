@@ -1,6 +1,5 @@
 // What one pigeon remembers, and how it chooses where to go. This module knows nothing of stalls,
 // sweepers or litter, so a bird can't act on anything that it hasn't lived through or seen.
-import arrays
 import random { Rng }
 import ./hours { Hour, closing, hour_count, opening }
 import ./square { Patch, distance, patch_count }
@@ -86,7 +85,9 @@ pub fn Mind.sleep(edit self) {
       <= 25 * (old self).expects(patch, hour)
   }
 
-  @meals = arrays.map(@meals, row => arrays.map(row, strength => faded(strength)))
+  for edit row in @meals {
+    for edit strength in row { strength = faded(strength) }
+  }
 }
 
 fn faded(strength: Strength) -> Strength { strength - strength / 25 }
