@@ -27,8 +27,12 @@ table chance_of_binning(scrap: Scrap) -> F64 {
   :crumb   => 0.25
 }
 
+pub spec fn Bins.caught_today(self) -> Int { @all.sum(bin => bin.caught_today) }
+
 // Returns true if the piece goes in the nearest bin that has room, on its patch or next to it.
 pub fn Bins.collect(edit self, piece: Rubbish, edit rng: Rng) -> Bool {
+  claim @caught_today() == (old self).caught_today() + if result { 1 } else { 0 }
+
   nearest = nearest_with_room(@all, piece.patch) else return false
   if not rng.chance(chance_of_binning(piece.scrap)) { return false }
 
@@ -44,6 +48,8 @@ fn nearest_with_room(bins: [Bin], patch: Patch) -> Int? {
 
 // A sweeper empties any bin that's on the patch being swept.
 pub fn Bins.empty_at(edit self, patch: Patch) {
+  claim @caught_today() == (old self).caught_today()
+
   for edit bin in @all {
     if bin.patch == patch { bin.load = 0 }
   }
@@ -51,5 +57,7 @@ pub fn Bins.empty_at(edit self, patch: Patch) {
 
 // The town's dustcart empties every bin overnight.
 pub fn Bins.next_day(edit self) {
+  claim @caught_today() == 0
+
   for edit bin in @all { bin = Bin { patch: bin.patch } }
 }

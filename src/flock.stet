@@ -107,6 +107,8 @@ pub fn Flock.act(
   edit droppings: Droppings,
   edit rng: Rng,
 ) {
+  claim litter.dropped_on(ground) == litter.dropped_on(old ground)
+
   var turns = List.filled_by(@birds.size, index => index)
   rng.shuffle(edit turns)
   for bird in turns {

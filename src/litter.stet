@@ -23,6 +23,7 @@ pub fn Tally.lying(self) -> Int { @crumbs + @wrappers }
 
 pub fn Tally.add(edit self, scrap: Scrap) {
   claim @dropped == old @dropped + 1
+  claim @crumbs == old @crumbs + if scrap == :crumb { 1 } else { 0 }
   claim @left_over == old @left_over and @swept == old @swept and @eaten == old @eaten
 
   @dropped += 1
@@ -71,6 +72,8 @@ pub fn Tally.next_day(self) -> Tally {
 pub type Ground = [Tally; patch_count]
 
 pub fn clean_ground() -> Ground { [Tally {}; patch_count] }
+
+pub spec fn dropped_on(ground: Ground) -> Int { ground.sum(tally => tally.dropped) }
 
 pub fn total(tallies: [Tally]) -> Tally {
   claim result.left_over == tallies.sum(tally => tally.left_over)

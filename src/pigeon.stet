@@ -124,6 +124,8 @@ pub fn Pigeon.act(
     @patch == choice.patch or (old ground)[@patch].crumbs > 0
   }
 
+  claim litter.dropped_on(ground) == litter.dropped_on(old ground)
+
   var choice: Choice? = none, is_perching = false
   if not (@is_eating() and @is_hungry() and ground[@patch].crumbs > 0) {
     chosen = @mind.choose(@patch, time.hour, @is_hungry(), seen, edit rng)

@@ -39,14 +39,27 @@ pub fn World.new(edit rng: Rng) -> World {
   world
 }
 
+// How many pieces of rubbish today's accounts have, in the bins and on the ground.
+spec fn World.rubbish_counted(self) -> Int { @bins.caught_today() + litter.dropped_on(@ground) }
+
+// How many pieces the customers have thrown away.
+spec fn thrown_away() -> Int { Market.rubbish.calls.sum(call => call.result?.size else 0) }
+
 fn World.drop_rubbish(edit self, hour: Hour, crowd: F64, edit rng: Rng) {
-  for piece in @market.rubbish(hour, crowd, edit rng) {
+  // Each piece goes in a bin or falls on the ground, and none does both.
+  claim @rubbish_counted() == (old self).rubbish_counted() + thrown_away()
+
+  for index, piece in @market.rubbish(hour, crowd, edit rng) {
+    invariant @rubbish_counted() == (old self).rubbish_counted() + index
+
     if not @bins.collect(piece, edit rng) { @ground[piece.patch].add(piece.scrap) }
   }
 }
 
 // Returns the patches that were swept.
 fn World.sweep(edit self, routes: [List<Patch?>], time: Time) -> List<Patch> {
+  claim @rubbish_counted() == (old self).rubbish_counted()
+
   var brooms = List<Patch>()
   for sweeper in Sweeper.all {
     patch = routes[Int(sweeper)][time.quarters_since_opening()] else continue
@@ -72,6 +85,9 @@ pub fn World.run_day(edit self, conditions: Conditions, edit rng: Rng) -> DayLog
   // Each patch's account opens with just the scraps that were lying there the night before.
   claim every patch: Patch { @ground[patch].left_over == (old @ground)[patch].lying() }
 
+  // The evening's accounts have each piece that was thrown away just once.
+  claim @rubbish_counted() == thrown_away() and result.bins == @bins.all
+
   for edit tally in @ground { tally = tally.next_day() }
   @bins.next_day()
   if conditions.weather == :rain { @droppings.wash() }
@@ -79,12 +95,16 @@ pub fn World.run_day(edit self, conditions: Conditions, edit rng: Rng) -> DayLog
   var log = DayLog { flock_news: @flock.wake(edit rng) }
   routes = Sweeper.all.map(sweeper => @crew.rota(sweeper).route())
   for hour in opening..closing {
+    invariant @rubbish_counted() == thrown_away()
+
     if conditions.occasion is some(occasion) and occasion.hour == hour {
       log.occasion = (occasion, @mess(occasion.venue.patch()))
     }
 
     @flock.begin_hour(hour)
     for quarter in 0..quarters {
+      invariant @rubbish_counted() == thrown_away()
+
       time = Time { hour, quarter }
       @drop_rubbish(hour, conditions.crowd(), edit rng)
       brooms = @sweep(routes, time)

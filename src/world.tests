@@ -1,5 +1,6 @@
 import ./calendar
 import ./hours { Span }
+import ./litter { Scrap }
 import ./square { at }
 
 // A square where the flock has had ten days to learn, with Ada at the bakery during these hours.
@@ -69,4 +70,29 @@ test "the flock finds a stall that has moved to a quiet corner, but not at once"
   }
 
   expect world.flock.expects(at("F1"), 9) > world.flock.expects(at("C2"), 9)
+}
+
+test "at every hour, each piece is in one bin or lies where it fell" {
+  var rng = random.new(each(1..=3)), world = World.new(edit rng)
+  for day in [8, 15] { world.market.admit_new_stalls(day) }
+  for place in each("", "C2 E3 E4 B4").words() { world.bins.place(at(place)) }
+
+  // Nobody empties the bins, so some of them fill up.
+  var thrown = List<stalls.Rubbish>()
+  for hour in opening..closing {
+    var same_rng = copy rng
+    thrown.append(world.market.rubbish(hour, 2.0, edit same_rng))
+    world.drop_rubbish(hour, 2.0, edit rng)
+
+    binned = world.bins.all.sum(bin => bin.load)
+    expect binned == world.bins.all.sum(bin => bin.caught_today)
+    expect binned + litter.total(world.ground).lying() == thrown.size
+    for patch, tally in world.ground {
+      here = thrown.filter(piece => piece.patch == patch)
+      expect tally.crumbs <= here.count(piece => piece.scrap == Scrap.crumb)
+      expect tally.wrappers <= here.count(piece => piece.scrap == Scrap.wrapper)
+    }
+  }
+
+  expect world.bins.all.is_empty() or world.bins.all.any(bin => bin.load == bins.capacity)
 }
