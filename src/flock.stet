@@ -69,19 +69,29 @@ pub fn Flock.begin_hour(edit self, hour: Hour) {
   for edit bird in @birds { bird.begin_hour(hour) }
 }
 
-spec fn Flock.is_in_view(self, watcher: Int, sighting: Sighting) -> Bool {
+spec fn Flock.is_in_view(self, watcher: Int, other: Int) -> Bool {
   0 <= watcher < @birds.size
-    and 0 <= sighting.bird < @birds.size
-    and sighting.bird != watcher
-    and sighting.patch == @birds[sighting.bird].patch
-    and square.can_see(@birds[watcher].patch, sighting.patch)
+    and 0 <= other < @birds.size
+    and other != watcher
+    and square.can_see(@birds[watcher].patch, @birds[other].patch)
+}
+
+spec fn Flock.is_true(self, sighting: Sighting) -> Bool {
+  @birds.get(sighting.bird) is some(other)
+    and sighting.patch == other.patch
+    and sighting.is_eating == other.is_eating()
+    and sighting.crop == other.crop
 }
 
 fn Flock.seen_by(self, watcher: Int) -> List<Sighting> {
   require 0 <= watcher < @birds.size
 
-  // A bird is told only of other birds that are in its view, and of where they really are.
-  claim every sighting in result { @is_in_view(watcher, sighting) }
+  // A bird sees each other bird that's in its view once, and no others.
+  claim result.map(sighting => sighting.bird)
+    == range_list(0, @birds.size).filter(other => @is_in_view(watcher, other))
+
+  // It sees where they really are, whether they're really eating and how full they really are.
+  claim every sighting in result { @is_in_view(watcher, sighting.bird) and @is_true(sighting) }
 
   var seen = List<Sighting>()
   for bird, other in @birds {

@@ -35,3 +35,22 @@ test "plenty brings a bird a day and famine costs one, within the flock's limits
   for _ in 0..30 { _ = flock.feed(0, edit rng) }
   expect flock.birds.size == smallest_size
 }
+
+test "a full bird is seen to be eating only until it goes to its perch" {
+  var rng = random.new(1), ground = litter.clean_ground(), fouled = Droppings.new()
+  var glutton = Pigeon.new("Glutton", at("G1"), at("G1"))
+  for _ in 0..20 { ground[at("F1")].add(:crumb) }
+  guide = Sighting { bird: 2, patch: at("F1"), is_eating: true, crop: 5 }
+
+  var looks = List<(Patch, Bool, Int)>()
+  for _ in 0..30 {
+    glutton.act(Time { hour: 8, quarter: 0 }, [guide], [], edit ground, edit fouled, edit rng)
+    flock = Flock { birds: [Pigeon.new("Watcher", at("G1"), at("G1")), glutton] }
+    seen = flock.seen_by(0)[0]
+    looks.push_unique((seen.patch, seen.is_eating, seen.crop))
+  }
+
+  (meal, perch) = (at("F1"), at("G1"))
+  expect looks.filter(look => look != (perch, false, 0))
+    == [(meal, true, 2), (meal, true, 4), (meal, true, 5), (perch, false, 5)]
+}

@@ -37,7 +37,12 @@ pub fn Pigeon.new(name: Str, home: Patch, other_perch: Patch) -> Pigeon {
   bird
 }
 
-pub fn Pigeon.is_eating(self) -> Bool { @diary.last()?.outcome is some(:ate(_)) }
+pub fn Pigeon.is_eating(self) -> Bool {
+  // A bird is eating just when the last thing that it did was to eat, however full it is.
+  claim result == (@diary.size > 0 and @diary[@diary.size - 1].outcome is :ate(_))
+
+  @diary.last()?.outcome is some(:ate(_))
+}
 
 pub fn Pigeon.eaten_today(self) -> Int {
   @diary.sum(entry => if entry.outcome is :ate(crumbs) { crumbs } else { 0 })

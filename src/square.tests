@@ -29,3 +29,28 @@ test "sight goes both ways, and neighbours always see each other" (a: Patch, b: 
 test "a step always gets one patch nearer" (from: Patch, to: Patch) {
   expect distance(step_toward(from, to), to) == max(distance(from, to) - 1, 0)
 }
+
+// Walks from the middle of one patch to the middle of the other in tiny steps. The tower and the
+// tree are circles that fill their patches, and don't hide anything from a bird that's on them.
+fn has_clear_line(from: Patch, to: Patch) -> Bool {
+  steps = 600
+  for obstacle in [at("D3"), at("B4")] {
+    if obstacle == from or obstacle == to { continue }
+    for step in 0..=steps {
+      x = (from % 7) * (steps - step) + (to % 7) * step - (obstacle % 7) * steps
+      y = (from / 7) * (steps - step) + (to / 7) * step - (obstacle / 7) * steps
+      if x * x + y * y < (steps / 2).pow(2) { return false }
+    }
+  }
+
+  true
+}
+
+test "between any two patches, sight agrees with a walk along the line" {
+  for from in patches {
+    for to in patches {
+      is_near = (from % 7 - to % 7).abs() <= 3 and (from / 7 - to / 7).abs() <= 3
+      expect can_see(from, to) == (is_near and has_clear_line(from, to))
+    }
+  }
+}
