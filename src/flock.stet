@@ -108,6 +108,30 @@ fn Flock.seen_by(self, watcher: Int) -> List<Sighting> {
   seen
 }
 
+// Whether this bird was eating there at some time between `before` and now.
+spec fn Flock.was_eating_at(self, before: Flock, bird: Int, patch: Patch) -> Bool {
+  (before.birds.get(bird) is some(was) and was.is_eating() and was.patch == patch)
+    or (@birds.get(bird) is some(now) and now.is_eating() and now.patch == patch)
+}
+
+// Whether this bird has had one turn since `before`, and chose by its own mind or its own eyes.
+spec fn Flock.chose_for_itself(self, before: Flock, bird: Int, hour: Hour) -> Bool {
+  before.birds.get(bird) is some(was)
+    and @birds.get(bird) is some(now)
+    and now.diary.size == was.diary.size + 1
+    and now.diary.last() is some(entry)
+    and match entry.choice {
+      none => now.patch == was.patch
+      some(choice) => if choice.reason is :follows(other) {
+        other != bird
+          and square.can_see(was.patch, choice.patch)
+          and @was_eating_at(before, other, choice.patch)
+      } else {
+        was.mind.explains(choice, hour, [])
+      }
+    }
+}
+
 // The birds take turns in a new order each time, so that none always gets to the food first.
 pub fn Flock.act(
   edit self,
@@ -117,11 +141,24 @@ pub fn Flock.act(
   edit droppings: Droppings,
   edit rng: Rng,
 ) {
+  // Each bird has one turn, and chooses from its own memories or from birds that it can see.
+  claim @birds.size == old @birds.size
+  claim every bird in 0..@birds.size { @chose_for_itself(old self, bird, time.hour) }
+
   claim litter.dropped_on(ground) == litter.dropped_on(old ground)
 
   var turns = List.filled_by(@birds.size, index => index)
   rng.shuffle(edit turns)
-  for bird in turns {
+  for turn, bird in turns {
+    invariant @birds.size == old @birds.size
+    invariant every other in 0..@birds.size {
+      if turns[..turn].has(other) {
+        @chose_for_itself(old self, other, time.hour)
+      } else {
+        identical(@birds[other], (old @birds)[other])
+      }
+    }
+
     seen = @seen_by(bird)
     @birds[bird].act(time, seen, brooms, edit ground, edit droppings, edit rng)
   }

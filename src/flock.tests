@@ -54,3 +54,28 @@ test "a full bird is seen to be eating only until it goes to its perch" {
   expect looks.filter(look => look != (perch, false, 0))
     == [(meal, true, 2), (meal, true, 4), (meal, true, 5), (perch, false, 5)]
 }
+
+test "a bird follows a companion that it can see, and never one that only others can" {
+  var rng = random.new(1), feast = litter.clean_ground(), fouled = Droppings.new()
+  for _ in 0..20 { feast[at("E4")].add(:crumb) }
+
+  time = Time { hour: 8, quarter: 0 }
+  guide = Sighting { bird: 9, patch: at("E4"), is_eating: true, crop: 5 }
+  var eater = Pigeon.new("Eater", at("F4"), at("F4"))
+  while not eater.is_eating() {
+    eater.act(time, [guide], [], edit feast, edit fouled, edit rng)
+  }
+
+  // From E4, G1 and D5 are in view, A5 is too far and B2 is behind the tower.
+  watchers = ["G1", "A5", "B2", "D5"].map(home => Pigeon.new(home, at(home), at(home)))
+  var followers = Set<Text>()
+  for _ in 0..200 {
+    var flock = Flock { birds: [eater] + watchers }, ground = copy feast
+    flock.act(time, [], edit ground, edit fouled, edit rng)
+    for bird in flock.birds[1..] {
+      if bird.patch != at(bird.name) { followers.add(bird.name) }
+    }
+  }
+
+  expect followers == Set.of(["G1", "D5"])
+}

@@ -118,6 +118,11 @@ pub fn Pigeon.act(
   edit droppings: Droppings,
   edit rng: Rng,
 ) {
+  // Whoever moves the bird has to give it its own view.
+  proved require every other in seen { square.can_see(@patch, other.patch) }
+
+  claim @diary.size == old @diary.size + 1 and (old @diary).is_prefix_of(@diary)
+
   // The flight that goes in the diary is explained by what the bird knew and saw when it set off.
   claim @diary.last() is some(entry) and entry.patch == @patch and match entry.choice {
     some(choice) => (old @mind).explains(choice, time.hour, seen)
