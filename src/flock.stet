@@ -24,6 +24,8 @@ const names: List<Text> = """
 pub type News = joined(Text) | left(Text)
 
 pub type Flock { pub readonly birds: List<Pigeon> }
+  // A name stands for one bird, so claims can follow a bird from day to day by its name.
+  claim every i in 0..@birds.size, j in 0..i { @birds[i].name != @birds[j].name }
 
 pub fn Flock.new(edit rng: Rng) -> Flock {
   var flock = Flock { birds: [] }
@@ -59,7 +61,26 @@ fn Flock.adjust_size(edit self, edit rng: Rng) -> News? {
   :left(@birds.remove(hungriest).name)
 }
 
+// Whether these are the birds that there were before, apart from one that's in the news.
+pub spec fn Flock.has_same_birds_as(self, before: Flock, news: News?) -> Bool {
+  (every was in before.birds { news == :left(was.name) or @has(was.name) })
+    and every bird in @birds { news == :joined(bird.name) or before.has(bird.name) }
+}
+
+pub spec fn Flock.has(self, name: Str) -> Bool {
+  any bird in @birds { bird.name == name }
+}
+
 pub fn Flock.wake(edit self, edit rng: Rng) -> News? {
+  // A night takes at most a 25th of each memory of each bird, and a newcomer has none.
+  claim @has_same_birds_as(old self, result)
+  claim every bird in @birds, was in old @birds {
+    if bird.name == was.name { bird.mind.has_slept_since(was.mind) }
+  }
+
+  claim every bird in @birds { (old self).has(bird.name) or bird.mind.expects_nothing() }
+  claim every bird in @birds { bird.diary.is_empty() }
+
   news = @adjust_size(edit rng)
   for edit bird in @birds { bird.wake() }
   news

@@ -1,8 +1,8 @@
 import ./hours { closing, opening, quarters }
 import ./square { at }
 
-// Plays a day with this many crumbs on every patch, and returns the next morning's news.
-fn Flock.feed(edit self, crumbs: Int, edit rng: Rng) -> News? {
+// Plays a day with this many crumbs on every patch.
+fn Flock.spend_day(edit self, crumbs: Int, edit rng: Rng) {
   var ground = litter.clean_ground(), fouled = Droppings.new()
   for edit tally in ground {
     for _ in 0..crumbs { tally.add(:crumb) }
@@ -14,13 +14,17 @@ fn Flock.feed(edit self, crumbs: Int, edit rng: Rng) -> News? {
       @act(Time { hour, quarter }, [], edit ground, edit fouled, edit rng)
     }
   }
+}
 
+// Plays such a day, and returns the next morning's news.
+fn Flock.feed(edit self, crumbs: Int, edit rng: Rng) -> News? {
+  @spend_day(crumbs, edit rng)
   @wake(edit rng)
 }
 
 test "a bird doesn't see itself, or birds that are far off or behind the tower" {
   homes = ["E3", "F4", "B2", "A5", "G1"].map(at)
-  flock = Flock { birds: homes.map(home => Pigeon.new("Test", home, home)) }
+  flock = Flock { birds: homes.map(home => Pigeon.new("{home}", home, home)) }
   expect flock.seen_by(0).map(sighting => sighting.bird) == [1, 4]
 }
 
@@ -78,4 +82,23 @@ test "a bird follows a companion that it can see, and never one that only others
   }
 
   expect followers == Set.of(["G1", "D5"])
+}
+
+test "a night takes a 25th of each memory, whether a bird joins or leaves" {
+  var rng = random.new(1), flock = Flock.new(edit rng)
+  for _ in 0..3 { _ = flock.feed(99, edit rng) }
+
+  crumbs = each(0, 99)
+  flock.spend_day(crumbs, edit rng)
+  evening = copy flock
+  expect flock.wake(edit rng) is not none
+  expect flock.birds.size == evening.birds.size + if crumbs > 0 { 1 } else { -1 }
+  for bird in flock.birds {
+    for patch in square.patches {
+      for hour in opening..closing {
+        was = evening.named(bird.name)?.mind.expects(patch, hour) else 0
+        expect bird.mind.expects(patch, hour) == was - was / 25
+      }
+    }
+  }
 }

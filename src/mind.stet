@@ -77,13 +77,22 @@ spec fn only_changed(before: Mind, after: Mind, patch: Patch, hour: Hour) -> Boo
   }
 }
 
+// Whether each memory has lost at most a 25th, and none has grown.
+pub spec fn Mind.has_slept_since(self, before: Mind) -> Bool {
+  every patch: Patch, hour: Hour {
+    24 * before.expects(patch, hour)
+      <= 25 * @expects(patch, hour)
+      <= 25 * before.expects(patch, hour)
+  }
+}
+
+pub spec fn Mind.expects_nothing(self) -> Bool {
+  every patch: Patch, hour: Hour { @expects(patch, hour) == 0 }
+}
+
 // Every memory fades a little overnight.
 pub fn Mind.sleep(edit self) {
-  claim every patch: Patch, hour: Hour {
-    24 * (old self).expects(patch, hour)
-      <= 25 * @expects(patch, hour)
-      <= 25 * (old self).expects(patch, hour)
-  }
+  claim @has_slept_since(old self)
 
   for edit row in @meals {
     for edit strength in row { strength = faded(strength) }

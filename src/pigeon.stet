@@ -50,6 +50,8 @@ pub fn Pigeon.eaten_today(self) -> Int {
 
 // Starts a new day on its home perch, with an empty crop and its memories a little fainter.
 pub fn Pigeon.wake(edit self) {
+  claim @mind.has_slept_since(old @mind) and @name == old @name and @diary.is_empty()
+
   @mind.sleep()
   @patch = @mind.perches[0]
   @crop = 0
