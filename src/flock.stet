@@ -86,7 +86,34 @@ pub fn Flock.wake(edit self, edit rng: Rng) -> News? {
   news
 }
 
+pub spec fn Flock.has_lived_since(self, before: Flock, then: Int, now: Int) -> Bool {
+  @birds.size == before.birds.size
+    and every index, bird in @birds { bird.has_lived_since(before.birds[index], then, now) }
+}
+
+// Whether a night and a day have left each bird at least three quarters of each memory.
+pub spec fn Flock.has_kept_habits_of(self, before: Flock) -> Bool {
+  every bird in @birds, was in before.birds, patch: Patch, hour: Hour {
+    if bird.name == was.name {
+      4 * bird.mind.expects(patch, hour) >= 3 * was.mind.expects(patch, hour)
+    }
+  }
+}
+
+// Whether each bird has grown surer only of the places and hours at which it has eaten today.
+pub spec fn Flock.has_learned_only_by_eating(self, before: Flock) -> Bool {
+  every bird in @birds, patch: Patch, hour: Hour {
+    bird.mind.expects(patch, hour) == 0
+      or bird.has_eaten_at(patch, hour)
+      or any was in before.birds {
+        was.name == bird.name and bird.mind.expects(patch, hour) <= was.mind.expects(patch, hour)
+      }
+  }
+}
+
 pub fn Flock.begin_hour(edit self, hour: Hour) {
+  claim @has_lived_since(old self, hour - 1, hour)
+
   for edit bird in @birds { bird.begin_hour(hour) }
 }
 
@@ -166,6 +193,7 @@ pub fn Flock.act(
   claim @birds.size == old @birds.size
   claim every bird in 0..@birds.size { @chose_for_itself(old self, bird, time.hour) }
 
+  claim @has_lived_since(old self, time.hour, time.hour)
   claim litter.dropped_on(ground) == litter.dropped_on(old ground)
 
   var turns = List.filled_by(@birds.size, index => index)
@@ -175,6 +203,7 @@ pub fn Flock.act(
     invariant every other in 0..@birds.size {
       if turns[..turn].has(other) {
         @chose_for_itself(old self, other, time.hour)
+          and @birds[other].has_lived_since((old @birds)[other], time.hour, time.hour)
       } else {
         identical(@birds[other], (old @birds)[other])
       }

@@ -46,6 +46,20 @@ pub fn Mind.learn_perch(edit self, patch: Patch) {
   if square.is_perch(patch) { @perches.push_unique(patch) }
 }
 
+// The least that a memory can have fallen to by closing time, in fifths, when the hour is `now`.
+// It can only be marked down during its own hour, and only once.
+spec fn Mind.safe_fifths(self, patch: Patch, hour: Hour, now: Int) -> Int {
+  is_safe = hour < now or (hour == now and @tried.has(patch))
+  @expects(patch, hour) * if is_safe { 5 } else { 4 }
+}
+
+// Whether all that was safe in the hour `then` is still safe in the hour `now`.
+pub spec fn Mind.is_as_safe_as(self, before: Mind, then: Int, now: Int) -> Bool {
+  every patch: Patch, hour: Hour {
+    @safe_fifths(patch, hour, now) >= before.safe_fifths(patch, hour, then)
+  }
+}
+
 pub fn Mind.begin_hour(edit self) { @tried.clear() }
 
 pub fn Mind.remember_meal(edit self, patch: Patch, hour: Hour) {

@@ -58,7 +58,26 @@ pub fn Pigeon.wake(edit self) {
   @diary.clear()
 }
 
+pub spec fn Pigeon.has_eaten_at(self, patch: Patch, hour: Hour) -> Bool {
+  any entry in @diary {
+    entry.patch == patch and entry.time.hour == hour and entry.outcome is :ate(_)
+  }
+}
+
+// Whether this bird could have been `before` earlier in the day, in the hour `then`. No memory has
+// fallen further than the hours allow, and none has grown without a meal of its own.
+pub spec fn Pigeon.has_lived_since(self, before: Pigeon, then: Int, now: Int) -> Bool {
+  @name == before.name
+    and @mind.is_as_safe_as(before.mind, then, now)
+    and before.diary.is_prefix_of(@diary)
+    and every patch: Patch, hour: Hour {
+      @mind.expects(patch, hour) <= before.mind.expects(patch, hour) or @has_eaten_at(patch, hour)
+    }
+}
+
 pub fn Pigeon.begin_hour(edit self, hour: Hour) {
+  claim @has_lived_since(old self, hour - 1, hour)
+
   @mind.begin_hour()
   if hour % hours_to_digest_a_crumb == 0 and @crop > 0 { @crop -= 1 }
 }
@@ -123,7 +142,8 @@ pub fn Pigeon.act(
   // Whoever moves the bird has to give it its own view.
   proved require every other in seen { square.can_see(@patch, other.patch) }
 
-  claim @diary.size == old @diary.size + 1 and (old @diary).is_prefix_of(@diary)
+  claim @diary.size == old @diary.size + 1
+  claim @has_lived_since(old self, time.hour, time.hour)
 
   // The flight that goes in the diary is explained by what the bird knew and saw when it set off.
   claim @diary.last() is some(entry) and entry.patch == @patch and match entry.choice {

@@ -88,13 +88,20 @@ pub fn World.run_day(edit self, conditions: Conditions, edit rng: Rng) -> DayLog
   // The evening's accounts have each piece that was thrown away just once.
   claim @rubbish_counted() == thrown_away() and result.bins == @bins.all
 
+  // Wherever the stalls stand, habits wear off a little at a time, and only meals build them.
+  claim @flock.has_same_birds_as(old @flock, result.flock_news)
+  claim @flock.has_kept_habits_of(old @flock)
+  claim @flock.has_learned_only_by_eating(old @flock)
+
   for edit tally in @ground { tally = tally.next_day() }
   @bins.next_day()
   if conditions.weather == :rain { @droppings.wash() }
 
   var log = DayLog { flock_news: @flock.wake(edit rng) }
+  spec dawn = @flock
   routes = Sweeper.all.map(sweeper => @crew.rota(sweeper).route())
   for hour in opening..closing {
+    invariant @flock.has_lived_since(dawn, opening - 1, hour - 1)
     invariant @rubbish_counted() == thrown_away()
 
     if conditions.occasion is some(occasion) and occasion.hour == hour {
@@ -103,6 +110,7 @@ pub fn World.run_day(edit self, conditions: Conditions, edit rng: Rng) -> DayLog
 
     @flock.begin_hour(hour)
     for quarter in 0..quarters {
+      invariant @flock.has_lived_since(dawn, opening - 1, hour)
       invariant @rubbish_counted() == thrown_away()
 
       time = Time { hour, quarter }
