@@ -45,6 +45,9 @@ pub fn Flock.named(self, name: Str) -> read Pigeon? {
 
 pub fn Flock.eaten_today(self) -> Int { @birds.sum(bird => bird.eaten_today()) }
 
+// How many crumbs the birds' diaries say were eaten on this patch today.
+pub spec fn Flock.eaten_on(self, patch: Patch) -> Int { @birds.sum(bird => bird.eaten_on(patch)) }
+
 // A well fed flock attracts a newcomer, and a starving one loses its hungriest bird.
 fn Flock.adjust_size(edit self, edit rng: Rng) -> News? {
   if @birds.all(bird => bird.diary.is_empty()) { return none }  // There's no day to judge by yet.
@@ -113,6 +116,7 @@ pub spec fn Flock.has_learned_only_by_eating(self, before: Flock) -> Bool {
 
 pub fn Flock.begin_hour(edit self, hour: Hour) {
   claim @has_lived_since(old self, hour - 1, hour)
+  claim every patch: Patch { @eaten_on(patch) == (old self).eaten_on(patch) }
 
   for edit bird in @birds { bird.begin_hour(hour) }
 }
@@ -194,6 +198,12 @@ pub fn Flock.act(
   claim every bird in 0..@birds.size { @chose_for_itself(old self, bird, time.hour) }
 
   claim @has_lived_since(old self, time.hour, time.hour)
+
+  // Each crumb that leaves the ground goes to one bird, and the wrappers stay.
+  claim every patch: Patch {
+    ground[patch].is_pecked((old ground)[patch], @eaten_on(patch) - (old self).eaten_on(patch))
+  }
+
   claim litter.dropped_on(ground) == litter.dropped_on(old ground)
 
   var turns = List.filled_by(@birds.size, index => index)

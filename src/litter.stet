@@ -61,6 +61,17 @@ pub fn Tally.peck(edit self, most: Size) -> Int {
   bites
 }
 
+// Whether this many crumbs have been eaten since `before`, and nothing else has happened.
+pub spec fn Tally.is_pecked(self, before: Tally, bites: Int) -> Bool {
+  bites >= 0
+    and @eaten == before.eaten + bites
+    and @crumbs == before.crumbs - bites
+    and @wrappers == before.wrappers
+    and @left_over == before.left_over
+    and @dropped == before.dropped
+    and @swept == before.swept
+}
+
 // Opens a new day's account. Nothing vanishes overnight.
 pub fn Tally.next_day(self) -> Tally {
   claim result.crumbs == @crumbs and result.wrappers == @wrappers

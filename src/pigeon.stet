@@ -23,6 +23,10 @@ pub type Outcome = perched | ate(Int) | let_down(Setback)
 // A quarter of an hour in a bird's day. There's no choice if it simply went on eating.
 pub data Entry { time: Time, choice: Choice?, patch: Patch, outcome: Outcome }
 
+pub spec fn Entry.eaten_on(self, patch: Patch) -> Int {
+  if @patch == patch and @outcome is :ate(crumbs) { crumbs } else { 0 }
+}
+
 pub type Pigeon {
   pub readonly name: Text,
   pub readonly mind: Mind,
@@ -46,6 +50,10 @@ pub fn Pigeon.is_eating(self) -> Bool {
 
 pub fn Pigeon.eaten_today(self) -> Int {
   @diary.sum(entry => if entry.outcome is :ate(crumbs) { crumbs } else { 0 })
+}
+
+pub spec fn Pigeon.eaten_on(self, patch: Patch) -> Int {
+  @diary.sum(entry => entry.eaten_on(patch))
 }
 
 // Starts a new day on its home perch, with an empty crop and its memories a little fainter.
@@ -156,7 +164,25 @@ pub fn Pigeon.act(
     @patch == choice.patch or (old ground)[@patch].crumbs > 0
   }
 
+  // The ground loses just the crumbs that the diary and the crop gain.
+  claim every patch: Patch {
+    ground[patch].is_pecked((old ground)[patch], @eaten_on(patch) - (old self).eaten_on(patch))
+  }
+
+  claim @diary.last() is some(entry) and match entry.outcome {
+    :ate(crumbs) => crumbs > 0 and @crop == old @crop + crumbs and not brooms.has(@patch)
+    else => @crop == old @crop
+  }
+
   claim litter.dropped_on(ground) == litter.dropped_on(old ground)
+
+  // It fouls only while it's perched, and only the patch that it's over.
+  claim every patch: Patch {
+    droppings.on(patch) == (old droppings).on(patch)
+      or (patch == @patch
+        and @diary.last()?.outcome == :perched
+        and droppings.on(patch) == (old droppings).on(patch) + 1)
+  }
 
   var choice: Choice? = none, is_perching = false
   if not (@is_eating() and @is_hungry() and ground[@patch].crumbs > 0) {

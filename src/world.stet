@@ -60,6 +60,14 @@ fn World.drop_rubbish(edit self, hour: Hour, crowd: F64, edit rng: Rng) {
 fn World.sweep(edit self, routes: [List<Patch?>], time: Time) -> List<Patch> {
   claim @rubbish_counted() == (old self).rubbish_counted()
 
+  // Only the patches that the routes name for this time are swept.
+  claim every patch: Patch {
+    result.has(patch)
+      == any sweeper in Sweeper.all { routes[Int(sweeper)][time.quarters_since_opening()] == patch }
+  }
+
+  claim every patch: Patch { result.has(patch) or @ground[patch] == (old @ground)[patch] }
+
   var brooms = List<Patch>()
   for sweeper in Sweeper.all {
     patch = routes[Int(sweeper)][time.quarters_since_opening()] else continue
@@ -87,6 +95,10 @@ pub fn World.run_day(edit self, conditions: Conditions, edit rng: Rng) -> DayLog
 
   // The evening's accounts have each piece that was thrown away just once.
   claim @rubbish_counted() == thrown_away() and result.bins == @bins.all
+
+  // What's counted as eaten is in the birds' diaries, and what's counted as swept met a broom.
+  claim every patch: Patch { @ground[patch].eaten == @flock.eaten_on(patch) }
+  claim every patch: Patch { @ground[patch].swept == 0 or result.sweeps.has(patch) }
 
   // Wherever the stalls stand, habits wear off a little at a time, and only meals build them.
   claim @flock.has_same_birds_as(old @flock, result.flock_news)

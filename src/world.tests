@@ -96,3 +96,23 @@ test "at every hour, each piece is in one bin or lies where it fell" {
 
   expect world.bins.all.is_empty() or world.bins.all.any(bin => bin.load == bins.capacity)
 }
+
+test "an hour's sweeping clears four loads of the broom and the brush, and no more" {
+  (sweeper, scraps, scrubbed) =
+    each((Sweeper.ada, 48, 8), (Sweeper.bram, 16, 20), (Sweeper.cleo, 20, 4))
+  var rng = random.new(1), world = World.new(edit rng)
+  statue = at("G1")
+  for _ in 0..99 {
+    world.ground[statue].add(:wrapper)
+    if square.is_perch(statue) { world.droppings.add(statue) }
+  }
+
+  var unswept = copy world, same_rng = copy rng
+  _ = unswept.run_day(calendar.ordinary_day, edit same_rng)
+
+  world.crew.rota(sweeper)
+    .assign(each(Span { from: 7, until: 8 }, Span { from: 18, until: 19 }), [statue])
+  expect world.run_day(calendar.ordinary_day, edit rng).sweeps == [statue, statue, statue, statue]
+  expect litter.total(world.ground).swept == scraps and world.ground[statue].wrappers == 99 - scraps
+  expect world.droppings.on(statue) == unswept.droppings.on(statue) - scrubbed
+}
