@@ -48,8 +48,12 @@ pub type Game {
 }
   // The keeper never spends money that isn't there.
   claim @purse >= 0
+  // Only the passing of a day changes a bird or the mess.
+  claim every method {
+    @last_evening.day != old @last_evening.day or @is_undisturbed_since(old self)
+  }
 
-pub fn Game.new(seed: Int) -> Game {
+pub fn Game.new(seed: Int) -> Game uses nothing {
   var rng = random.stream(seed, 0), world = World.new(edit rng), log = DayLog {}
   for (sweeper, from, until, stops) in inherited_rounds {
     world.crew.rota(sweeper).assign(Span { from, until }, stops.words().map(square.at))
@@ -68,10 +72,19 @@ pub fn Game.day(self) -> Int { @last_evening.day + 1 }
 pub fn Game.ending(self) -> Ending? { contract.ending(@last_evening.day, @warnings) }
 
 // Whether the birds, with all that they expect, and the mess on the ground are just as they were.
-spec fn Game.is_undisturbed_since(self, before: Game) -> Bool {
+pub spec fn Game.is_undisturbed_since(self, before: Game) -> Bool {
   identical(@world.flock, before.world.flock)
     and @world.ground == before.world.ground
     and @world.droppings == before.world.droppings
+}
+
+// Whether the square is one day on from `before`, with every scrap and every habit accounted for.
+pub spec fn Game.is_a_day_after(self, before: Game) -> Bool {
+  @last_evening.day == before.last_evening.day + 1
+    and @world.has_true_accounts(before.world, @last_evening.log)
+    and @world.flock.has_same_birds_as(before.world.flock, @last_evening.log.flock_news)
+    and @world.flock.has_kept_habits_of(before.world.flock)
+    and @world.flock.has_learned_only_by_eating(before.world.flock)
 }
 
 pub fn Game.obey(edit self, order: Order) {
@@ -134,6 +147,10 @@ pub fn Game.play_day(edit self) {
   claim if fails { identical(self, old self) }
   claim if succeeds {
     @purse == old @purse - contract.daily_cost(old @world) + @last_evening.pay
+  }
+
+  claim if succeeds {
+    @is_a_day_after(old self) and @world.rubbish_counted() == world.thrown_away()
   }
 
   cost = contract.daily_cost(@world)

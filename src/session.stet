@@ -14,7 +14,7 @@ import ./stalls { Stall }
 
 pub data Answer { text: Text, is_last: Bool = false }
 
-pub fn welcome(game: Game) -> Text {
+pub fn welcome(game: Game) -> Text uses nothing {
   """
     KEEPER OF THE SQUARE (seed {game.seed})
 
@@ -110,7 +110,16 @@ fn play_day(edit game: Game) -> Answer {
   Answer { text: "{reports.evening(game)}\n\n{next}", is_last: game.ending() is not none }
 }
 
-pub fn respond(edit game: Game, line: Str) -> Answer {
+// It uses no clock, no files and no fresh random numbers, so the same lines give the same game.
+pub fn respond(edit game: Game, line: Str) -> Answer uses nothing {
+  // Looking is free, and so is a mistake.
+  claim if commands.parse(line) fails _ { identical(game, old game) }
+  claim if commands.parse(line) returns :show(_) { identical(game, old game) }
+
+  // Only `go` changes a bird or the mess, and then by just one day.
+  claim game.is_undisturbed_since(old game)
+    or (commands.parse(line) returns :go and game.is_a_day_after(old game))
+
   command = commands.parse(line) catch mistake { return Answer { text: mistake.advice } }
   match command {
     :give(order) => Answer { text: give(edit game, order) }

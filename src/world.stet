@@ -40,10 +40,10 @@ pub fn World.new(edit rng: Rng) -> World {
 }
 
 // How many pieces of rubbish today's accounts have, in the bins and on the ground.
-spec fn World.rubbish_counted(self) -> Int { @bins.caught_today() + litter.dropped_on(@ground) }
+pub spec fn World.rubbish_counted(self) -> Int { @bins.caught_today() + litter.dropped_on(@ground) }
 
 // How many pieces the customers have thrown away.
-spec fn thrown_away() -> Int { Market.rubbish.calls.sum(call => call.result?.size else 0) }
+pub spec fn thrown_away() -> Int { Market.rubbish.calls.sum(call => call.result?.size else 0) }
 
 fn World.drop_rubbish(edit self, hour: Hour, crowd: F64, edit rng: Rng) {
   // Each piece goes in a bin or falls on the ground, and none does both.
@@ -89,16 +89,21 @@ pub fn World.mess(self, patch: Patch) -> Mess {
   }
 }
 
+// Whether each patch's account opened with just the scraps that were lying there the night before,
+// what it counts as eaten is in the birds' diaries, and what it counts as swept met a broom.
+pub spec fn World.has_true_accounts(self, last_night: World, log: DayLog) -> Bool {
+  log.bins == @bins.all and every patch: Patch {
+    @ground[patch].left_over == last_night.ground[patch].crumbs + last_night.ground[patch].wrappers
+      and @ground[patch].eaten == @flock.eaten_on(patch)
+      and (@ground[patch].swept == 0 or log.sweeps.has(patch))
+  }
+}
+
 pub fn World.run_day(edit self, conditions: Conditions, edit rng: Rng) -> DayLog {
-  // Each patch's account opens with just the scraps that were lying there the night before.
-  claim every patch: Patch { @ground[patch].left_over == (old @ground)[patch].lying() }
+  claim @has_true_accounts(old self, result)
 
   // The evening's accounts have each piece that was thrown away just once.
-  claim @rubbish_counted() == thrown_away() and result.bins == @bins.all
-
-  // What's counted as eaten is in the birds' diaries, and what's counted as swept met a broom.
-  claim every patch: Patch { @ground[patch].eaten == @flock.eaten_on(patch) }
-  claim every patch: Patch { @ground[patch].swept == 0 or result.sweeps.has(patch) }
+  claim @rubbish_counted() == thrown_away()
 
   // Wherever the stalls stand, habits wear off a little at a time, and only meals build them.
   claim @flock.has_same_birds_as(old @flock, result.flock_news)
