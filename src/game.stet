@@ -129,6 +129,12 @@ pub fn Game.offer(edit self, stall: Stall, to: Patch, pounds: Size) -> Reply {
 
   claim if fails { identical(self, old self) }
 
+  // The price that `ask` names is always accepted, from a keeper who has the money.
+  claim if (old self).open_talks(stall, to) returns pitch
+      and (old self).asking_price(pitch, to) <= pounds <= old @purse {
+    succeeds and result == :deal
+  }
+
   pitch = @open_talks(stall, to)
   if pounds > @purse { fail Refusal.cannot_afford(pounds) }
 
@@ -147,6 +153,14 @@ pub fn Game.play_day(edit self) {
   claim if fails { identical(self, old self) }
   claim if succeeds {
     @purse == old @purse - contract.daily_cost(old @world) + @last_evening.pay
+  }
+
+  // The pay slip has that cost, and the pay that the town promised.
+  claim if succeeds {
+    log = @last_evening.log
+    bonus = if log.has_pleased_guests() { 25 } else { 0 }
+    @last_evening.cost == contract.daily_cost(old @world)
+      and @last_evening.pay == max(80 - log.complaints.total(), 0) + bonus
   }
 
   claim if succeeds {

@@ -135,3 +135,66 @@ test "a bird only grows surer of a place and hour by eating there itself" (
     }
   }
 }
+
+// The number that follows these words.
+fn number_after(text: Str, words: Str) -> Int {
+  (_, some(rest)) = text.cut_text(words) else panic("the text has those words")
+  rest[..rest.skip(0, digits)].to_int() else panic("a number follows")
+}
+
+const digits = ascii_set("0123456789")
+
+test "whatever the orders, I pay what I was told" (seed: Int, moves: List<Move>) {
+  set_time_limit(120s)
+  var game = Game.new(seed), purse = 150
+  var wages = [[0; 24]; 3], bins = Set.of(["E2", "C3"].map(square.at))
+  rest_everyone(edit game)
+  for move in moves + [Move.go] {
+    cost = wages.sum(hours => hours.sum()) + 3 * bins.size
+    plan = respond(edit game, "plan").text
+    expect number_after(plan, "A day costs £") == cost and number_after(plan, "You have £") == purse
+
+    answer = respond(edit game, typed(move))
+    match move {
+      :round(sweeper, one, other, _, _, _) => for hour in min(one, other)..=max(one, other) {
+        wages[Int(sweeper)][hour] = if sweeper == :cleo { 2 } else { 3 }
+      }
+      :rest(sweeper) => wages[Int(sweeper)] = [0; 24]
+      :bin(patch) => _ = bins.add(patch)
+      :unbin(patch) => _ = bins.swap_remove(patch)
+      :offer(_, _, pounds) => if answer.text.contains("shakes on £{pounds},") { purse -= pounds }
+      :go if cost > purse => expect answer.text.starts_with("That would cost £{cost},")
+      :go => {
+        expect number_after(answer.text, "the day cost £") == cost
+        purse += number_after(answer.text, "The town paid £") - cost
+      }
+    }
+
+    expect game.purse == purse
+    if answer.is_last { break }
+  }
+}
+
+test "a trader takes the price that they've just named" (
+  seed: Int,
+  moves: List<Move>,
+  stall: Stall,
+  patch: Patch,
+  first_offer: u8?,
+) {
+  set_time_limit(120s)
+  var game = game_after(seed, moves)
+  move = "{stall.name} {patch_name(patch)}"
+  if first_offer is some(pounds) { _ = respond(edit game, "offer {move} {pounds % 20}") }
+
+  quote = respond(edit game, "ask {move}").text
+  if not quote.contains("To close the deal") { return }
+  (price, purse) = (number_after(quote, "offer {move} "), game.purse)
+  expect quote.contains(if price == 0 { "I'd go for nothing." } else { "I'd want £{price}." })
+  if price > purse { return }
+
+  others = game.world.market.pitches.filter(pitch => pitch.stall != stall)
+  expect respond(edit game, "offer {move} {price}").text.contains("shakes on £{price},")
+  expect game.purse == purse - price and game.world.market.pitch_of(stall)?.patch == patch
+  expect game.world.market.pitches.filter(pitch => pitch.stall != stall) == others
+}

@@ -120,6 +120,11 @@ pub fn respond(edit game: Game, line: Str) -> Answer uses nothing {
   claim game.is_undisturbed_since(old game)
     or (commands.parse(line) returns :go and game.is_a_day_after(old game))
 
+  // Apart from a day's own cost, the keeper pays only the sum that was typed in an offer.
+  claim game.purse == old game.purse
+    or commands.parse(line) returns :go
+    or (commands.parse(line) returns :offer(_, _, pounds) and game.purse == old game.purse - pounds)
+
   command = commands.parse(line) catch mistake { return Answer { text: mistake.advice } }
   match command {
     :give(order) => Answer { text: give(edit game, order) }
