@@ -131,6 +131,7 @@ fn Mind.perch_nearest(self, patch: Patch) -> Patch {
 // and so may one that keeps being let down. Without that, a stall in a corner would never be found.
 fn Mind.choose_perch(self, hour: Hour, edit rng: Rng) -> Choice {
   claim @perches.has(result.patch) and result.reason is :waits_near(_) | :roams
+  claim if result.reason is :waits_near(meal) { @remembers_meal(meal, hour) }
 
   meal = square.patches.max_by(patch => @pull(patch, hour)) else panic("the square has patches")
   is_restless = @tried.size >= setbacks_before_roaming and rng.chance(0.5)
@@ -141,16 +142,22 @@ fn Mind.choose_perch(self, hour: Hour, edit rng: Rng) -> Choice {
   }
 }
 
+// Whether the bird remembers a meal here, at this hour or one on either side.
+spec fn Mind.remembers_meal(self, patch: Patch, hour: Hour) -> Bool {
+  @expects(patch, hour) > 0
+    or (hour > opening and @expects(patch, hour - 1) > 0)
+    or (hour + 1 < closing and @expects(patch, hour + 1) > 0)
+}
+
 // Whether the reason that's given for a choice is true of this bird's memories or of what it sees.
 pub spec fn Mind.explains(self, choice: Choice, hour: Hour, seen: [Sighting]) -> Bool {
   match choice.reason {
-    :remembers_meal => @expects(choice.patch, hour) > 0
-      or (hour > opening and @expects(choice.patch, hour - 1) > 0)
-      or (hour + 1 < closing and @expects(choice.patch, hour + 1) > 0)
+    :remembers_meal => @remembers_meal(choice.patch, hour)
     :follows(bird) => any other in seen {
       other.bird == bird and other.patch == choice.patch and other.is_eating
     }
-    :waits_near(_) | :roams | :rests => @perches.has(choice.patch)
+    :waits_near(meal) => @perches.has(choice.patch) and @remembers_meal(meal, hour)
+    :roams | :rests => @perches.has(choice.patch)
   }
 }
 

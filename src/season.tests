@@ -1,10 +1,13 @@
 // Whole games, played through the same lines that a player would type.
+import random
+import ./calendar
 import ./game { Game }
 import ./hours { Hour }
 import ./session { respond }
 import ./square { Patch, patch_name }
 import ./stalls { Stall }
 import ./sweepers { Sweeper }
+import ./world { World }
 
 // A well formed line, which the game may still refuse.
 type Move =
@@ -197,4 +200,28 @@ test "a trader takes the price that they've just named" (
   expect respond(edit game, "offer {move} {price}").text.contains("shakes on £{price},")
   expect game.purse == purse - price and game.world.market.pitch_of(stall)?.patch == patch
   expect game.world.market.pitches.filter(pitch => pitch.stall != stall) == others
+}
+
+type Days = Int where 1 <= it <= 4
+
+fn is_on_the_way(patch: Patch, from: Patch, to: Patch) -> Bool {
+  square.distance(from, patch) + square.distance(patch, to) == square.distance(from, to)
+}
+
+test "a bird only learns of a perch by flying over it, and forgets none" (seed: Int, days: Days) {
+  var rng = random.new(seed), world = World.new(edit rng)
+  for _ in 0..days {
+    before = copy world.flock
+    _ = world.run_day(calendar.ordinary_day, edit rng)
+    for bird in world.flock.birds {
+      perches = bird.mind.perches
+      knew = before.named(bird.name)?.mind.perches else perches[..2]  // A newcomer knows two.
+      expect perches.first_items(knew.size) == knew
+
+      stops = [knew[0]] + bird.diary.map(entry => entry.patch)
+      for perch in perches[knew.size..] {
+        expect any leg in 1..stops.size { is_on_the_way(perch, stops[leg - 1], stops[leg]) }
+      }
+    }
+  }
 }
