@@ -36,3 +36,14 @@ test "when the nearest bin is full, the next one in reach is used" {
   var bins = bins_at("G5 B3 B2")
   expect bins.throw(200, :wrapper, "B2") == 2 * capacity
 }
+
+test "a bin with room catches 80% of the wrappers and 25% of the crumbs" {
+  (scrap, percent) = each((Scrap.wrapper, 80), (Scrap.crumb, 25))
+  var bins = bins_at("B2"), rng = random.new(1)
+  for _ in 0..10_000 {
+    _ = bins.collect(Rubbish { scrap, patch: at("B2") }, edit rng)
+    bins.empty_at(at("B2"))
+  }
+
+  expect (bins.all[0].caught_today - 100 * percent).abs() < 150  // over 3 standard deviations
+}

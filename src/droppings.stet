@@ -41,3 +41,15 @@ test "scrubbing stops when the patch is clean" {
   droppings.scrub(statue, 2)
   expect droppings == Droppings.new()
 }
+
+test "rain washes off half, and the odd one too" {
+  (before, after) = each((1, 0), (6, 3), (7, 3))
+  var droppings = Droppings.new()
+  statue = square.at("G1")
+  for _ in 0..before {
+    if square.is_perch(statue) { droppings.add(statue) }
+  }
+
+  droppings.wash()
+  expect droppings.on(statue) == after
+}

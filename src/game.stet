@@ -163,6 +163,11 @@ pub fn Game.play_day(edit self) {
       and @last_evening.pay == max(80 - log.complaints.total(), 0) + bonus
   }
 
+  // Warnings count the days running that have had 60 complaints or more.
+  claim if succeeds {
+    @warnings == if @last_evening.log.complaints.total() >= 60 { old @warnings + 1 } else { 0 }
+  }
+
   claim if succeeds {
     @is_a_day_after(old self) and @world.rubbish_counted() == world.thrown_away()
   }

@@ -46,3 +46,12 @@ test "the inherited orders give a fair start, but don't last the season" {
   while game.ending() is none { game.play_day() }
   expect game.ending() == :dismissed and game.last_evening.day > 14
 }
+
+test "the chips come on day 8 and the ices on day 15" {
+  var game = Game.new(1)
+  while game.day() <= 16 {
+    expect (game.world.market.pitch_of(:chips) is not none) == (game.day() >= 8)
+    expect (game.world.market.pitch_of(:ices) is not none) == (game.day() >= 15)
+    game.play_day()
+  }
+}

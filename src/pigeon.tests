@@ -55,3 +55,24 @@ test "a bird knows nothing of food that it never flies over" {
   scene.wait(400)
   expect scene.bird.eaten_today() == crop_size
 }
+
+test "a bird digests a crumb every two hours" {
+  var scene = breakfast(20, 0), crops = List<Int>()
+  scene.wait(20)
+  for hour in 9..=15 {
+    scene.bird.begin_hour(hour)
+    crops.push(scene.bird.crop)
+  }
+
+  expect crops == [5, 4, 4, 3, 3, 2, 2]
+}
+
+test "each new hour, a bird tries again where it was let down" {
+  var scene = breakfast(0, 0)
+  for hour in hours.opening..hours.closing {
+    scene.bird.begin_hour(hour)
+    scene.wait(20)
+  }
+
+  expect scene.bird.diary.count(entry => entry.outcome is :let_down(_)) == hours.hour_count
+}

@@ -116,3 +116,44 @@ test "an hour's sweeping clears four loads of the broom and the brush, and no mo
   expect litter.total(world.ground).swept == scraps and world.ground[statue].wrappers == 99 - scraps
   expect world.droppings.on(statue) == unswept.droppings.on(statue) - scrubbed
 }
+
+test "every sweeper shoos the birds from the patch being swept, and from no other" {
+  var world = settled(1, none), rng = random.new(1)
+  posts = ["C2", "C4", "E4"].map(at)
+  for sweeper in Sweeper.all {
+    world.crew.rota(sweeper).assign(Span { from: 9, until: 14 }, [posts[Int(sweeper)]])
+  }
+
+  _ = world.run_day(calendar.ordinary_day, edit rng)
+  var shooed_from = Set<Patch>()
+  for entry in world.flock.birds.flat_map(bird => bird.diary) {
+    if entry.outcome == :perched { continue }
+    is_shooed = entry.outcome == :let_down(:shooed)
+    expect is_shooed == (posts.has(entry.patch) and 9 <= entry.time.hour < 14)
+    if is_shooed { shooed_from.add(entry.patch) }
+  }
+
+  expect shooed_from == Set.of(posts)
+}
+
+test "people look at every patch once an hour" {
+  var rng = random.new(1), world = World { flock: Flock.new(edit rng) }  // There are no stalls.
+  for edit tally in world.ground {
+    for _ in 0..53 { tally.add(:wrapper) }
+  }
+
+  // That's 50 points too many, so each look makes a complaint for each passer-by.
+  complaints = world.run_day(calendar.ordinary_day, edit rng).complaints
+  for patch in square.patches {
+    expect complaints.by_patch[patch] >= 12 * square.footfall(patch)
+    expect complaints.by_patch[patch] == 12 * square.footfall(patch)
+      or world.droppings.on(patch) > 0
+  }
+}
+
+test "people eat at the stalls and the seats" {
+  var rng = random.new(1)
+  world = World.new(edit rng)
+  expect square.patches.filter(patch => world.mess(patch).is_eating_place).map(square.patch_name)
+    == ["C2", "E2", "F2", "B4", "C4", "E4", "F4"]
+}
