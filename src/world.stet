@@ -118,15 +118,13 @@ pub fn World.run_day(edit self, conditions: Conditions, edit rng: Rng) -> DayLog
   spec dawn = @flock
   routes = Sweeper.all.map(sweeper => @crew.rota(sweeper).route())
   for hour in opening..closing {
-    invariant @flock.has_lived_since(dawn, opening - 1, hour - 1)
-    invariant @rubbish_counted() == thrown_away()
-
     if conditions.occasion is some(occasion) and occasion.hour == hour {
       log.occasion = (occasion, @mess(occasion.venue.patch()))
     }
 
     @flock.begin_hour(hour)
     for quarter in 0..quarters {
+      // The night took a 25th at most, and from dawn on a memory can lose a fifth just once.
       invariant @flock.has_lived_since(dawn, opening - 1, hour)
       invariant @rubbish_counted() == thrown_away()
 
