@@ -49,6 +49,7 @@ test "the inherited orders give a fair start, but don't last the season" {
 
 test "the chips come on day 8 and the ices on day 15" {
   var game = Game.new(1)
+  game.purse = 10_000  // However the days go, they can be paid for.
   while game.day() <= 16 {
     expect (game.world.market.pitch_of(:chips) is not none) == (game.day() >= 8)
     expect (game.world.market.pitch_of(:ices) is not none) == (game.day() >= 15)

@@ -69,10 +69,13 @@ test "a bird digests a crumb every two hours" {
 
 test "each new hour, a bird tries again where it was let down" {
   var scene = breakfast(0, 0)
-  for hour in hours.opening..hours.closing {
-    scene.bird.begin_hour(hour)
-    scene.wait(20)
-  }
+  for _ in 0..2 {
+    scene.bird.wake()
+    for hour in hours.opening..hours.closing {
+      scene.bird.begin_hour(hour)
+      scene.wait(40)
+    }
 
-  expect scene.bird.diary.count(entry => entry.outcome is :let_down(_)) == hours.hour_count
+    expect scene.bird.diary.count(entry => entry.outcome is :let_down(_)) == hours.hour_count
+  }
 }
