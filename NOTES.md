@@ -6,9 +6,9 @@
 - SPEC.md names no ending and no saved games. A game is one season, played in one sitting.
 
 ## Rules that must always hold
-1. Each scrap is swept, eaten or still lying there, and is never counted twice.
-2. A pigeon chooses its destination from its own memories or from birds that it can see.
-3. Moving a stall doesn't change what any bird expects. Habits only wear off a little at a time.
+1. Each piece of rubbish goes in one bin or becomes a scrap. Each scrap is swept, eaten or still lying there, and is never counted twice.
+2. A pigeon chooses its destination from its own memories or from birds that it can see. What it sees is true, and it remembers only what it has lived through.
+3. Moving a stall doesn't change what any bird expects. Habits only wear off a little at a time, by a quarter in a day at most.
 4. Pigeons eat only what's edible, and foul only what lies beneath their perches.
 5. I never spend money that I don't have, and I pay just what I was told or what I offered.
 6. An order that's refused changes nothing, and looking at things is free.
@@ -21,7 +21,7 @@ The game's opening text and its `help`, `plan` and `stalls` commands give the fe
 - The purse starts at £150. A day is paid for before it opens, and its pay is never below £0. A day with no sweepers and no bins is free, so the player is never stuck.
 - Three days running with 60 complaints or more end the game, even on the last day. It also ends at `quit`, or when the input ends.
 - The flock has lived for a week under the last keeper, whose rounds and bins stand until they're changed.
-- Saturday is the busiest day and Sunday the quietest. Sun brings more people. Rain brings fewer, and washes off half of the droppings but no scraps.
+- Saturday is the busiest day and Sunday the quietest. Sun brings more people. Rain brings fewer, and washes off half of each patch's droppings, rounded up, but no scraps.
 - On days 6, 12, 20 and 27 an occasion pays £25 if its patch has no more mess than people overlook as it begins. It's announced three days ahead.
 
 **Sweepers, bins and complaints**

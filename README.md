@@ -31,24 +31,51 @@ to be, and `watch` tells where one pigeon went and why.
 
 ## What's proved
 
+**Scraps**
+- What the bins catch in a day, plus what falls on the ground, is just what the customers threw
+  away. That's a count for the whole square. Which bin or patch gets a piece is only tested.
 - On each patch, and in the evening's total, the scraps that were left over or dropped equal those
-  that are swept, eaten or still lying. Each day opens with just what was lying the night before.
-- A pigeon that feeds gains just the crumbs that its patch loses, and leaves the wrappers.
-  Droppings lie only beneath perches.
-- A pigeon only sets off for a perch that it knows, a place where it expects food at about that
-  hour, or a bird that's in its view. It stops short only where there are crumbs. What's in view,
-  and that a bird's expectations come from its own meals, are only tested.
-- Giving an order or making an offer, even one that moves a stall, changes no bird and no mess.
-  A disappointment takes at most a fifth of one memory, and a night at most a 25th of each.
+  that are swept, eaten or still lying. Each day opens with as many as were lying the night before.
+- What a patch counts as eaten is just what the birds' diaries have for it. It counts nothing as
+  swept unless the day's log has a sweeper there. Routes, and how much a sweeper clears, are only
+  tested.
+- A pigeon that feeds gains just the crumbs that its patch loses, and leaves the wrappers. It fouls
+  only the patch that it's perched over, and droppings lie only beneath perches.
+
+**Choices**
+- Each time that the flock moves, each pigeon has one turn. It only sets off for a perch that it
+  knows, a place where it expects food at about that hour, or another bird that's eating in its own
+  view. It stops short only where there are crumbs.
+- A pigeon is shown all the birds in its view and no others, with where they really are, whether
+  they're really eating and how full they really are. The line of sight, and that a bird learns a
+  new perch only by flying over it, are only tested.
+
+**Habits**
+- No line but `go` changes a bird or the mess, not even an offer that moves a stall.
+- A disappointment takes at most a fifth of one memory, and the flock's night at most a 25th of
+  each. A whole `go` leaves every bird that stays at least three quarters of every memory.
+- A bird only grows surer of a place and hour by eating there and then itself, and a newcomer
+  expects nothing.
+
+**Money and orders**
 - The purse never goes below zero. A day is refused just when its cost is more than the purse, and
-  otherwise takes just that cost. Adding up the wages and rent is only tested. A deal costs just
-  what you offered, and an offer that is turned down costs nothing.
-- An order, offer or day that the game refuses changes nothing. No two stalls share a patch.
+  otherwise takes just that cost. It pays £80 less the complaints, or nothing if there are more, and
+  £25 for pleased guests. Warnings count the days running with 60 complaints or more. Adding up the
+  wages and rent, counting the complaints and judging an occasion are only tested.
+- A trader accepts their asking price if you have the money. A deal costs just what you offered, and
+  an offer that is turned down costs nothing. No line but an offer or `go` changes the purse.
+- An order, offer or day that the game refuses changes nothing, and nor does looking at things or a
+  line that isn't understood. No two stalls share a patch.
+
+The proofs begin once a line has been read as a command, and stop short of the text that's printed.
+They're about calls that return: arithmetic and indexes that aren't proved safe are checked at run
+time. The compiler also checks that starting a game and answering a line use no clock, file or
+fresh random number.
 
 ## What's only tested
 
 Everything else, including that the flock learns the stalls' and sweepers' hours and keeps calling
-at an old pitch for weeks; that the birds' diaries agree with the ground; routes, bins, complaints
-and traders' prices; reading commands and printing reports; that looking is free; that a seed
-repeats its game; and that a good timetable lasts the season while an idle keeper is dismissed.
-Arithmetic and indexes that aren't proved safe are checked at run time.
+at an old pitch for weeks; that memories do fade; shooing, routes, bins, complaints and traders'
+prices; reading commands; that the printed maps, totals, quotes and pay slips are the game's real
+figures; that a seed repeats its game; and that a good timetable lasts the season while an idle
+keeper is dismissed.
