@@ -118,6 +118,21 @@ test "no single day wipes out a habit, even if every stall has gone elsewhere" {
   }
 }
 
+test "the pigeons come to eat at the bakery's new pitch in README.md's first morning" {
+  var game = Game.new(1), eaten = 0
+  for line in ["round cleo 17-19 C3 B4 B5", "bin B4", "offer bakery B1 16"] {
+    _ = respond(edit game, line)
+  }
+
+  for _ in 0..4 {
+    _ = respond(edit game, "go")
+    eaten += game.world.ground[square.at("B1")].eaten
+  }
+
+  expect game.day() == 5 and game.world.market.stall_at(square.at("B1")) == :bakery
+  expect eaten > 0
+}
+
 test "a bird only grows surer of a place and hour by eating there itself" (
   seed: Int,
   moves: List<Move>,
