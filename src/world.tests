@@ -72,6 +72,40 @@ test "the flock finds a stall that has moved to a quiet corner, but not at once"
   expect world.flock.expects(at("F1"), 9) > world.flock.expects(at("C2"), 9)
 }
 
+test "wherever a stall can stand, the flock learns to expect a meal there within three weeks" {
+  set_time_limit(120s)
+  seed = each(1..=3)
+  before = settled(seed, none)
+  var unknown = List<Text>()
+  for patch in square.patches.filter(patch => before.market.is_free(patch)) {
+    var world = copy before, rng = random.stream(seed, 1), days = 0
+    world.market.move(:bakery, patch)
+    while days < 21 and world.flock.expects(patch, 8) < 10 {
+      _ = world.run_day(calendar.ordinary_day, edit rng)
+      days += 1
+    }
+
+    if world.flock.expects(patch, 8) < 10 { unknown.push(square.patch_name(patch)) }
+  }
+
+  expect unknown == []
+}
+
+test "with crumbs on every patch and no other food, the flock comes to eat on every patch" {
+  var rng = random.new(each(1..=10)), world = World { flock: Flock.new(edit rng) }
+  for edit tally in world.ground {
+    for _ in 0..15 { tally.add(:crumb) }
+  }
+
+  var untouched = copy square.patches
+  for _ in 0..14 {
+    _ = world.run_day(calendar.ordinary_day, edit rng)
+    untouched.retain(patch => world.ground[patch].eaten == 0)
+  }
+
+  expect untouched.map(square.patch_name) == []
+}
+
 test "at every hour, each piece is in one bin or lies where it fell" {
   var rng = random.new(each(1..=3)), world = World.new(edit rng)
   for day in [8, 15] { world.market.admit_new_stalls(day) }
