@@ -41,4 +41,5 @@ The game's opening text and its `help`, `plan` and `stalls` commands give the fe
 - It remembers a meal by place and hour, and tries the hours on either side too. Being shooed weakens the memory faster than finding nothing.
 - It holds 5 crumbs and digests one every two hours. The fuller it is, the more it fouls.
 - A hungry bird waits on the perch nearest to its likeliest meal. If it expects none, or keeps being let down, it roams between the perches that it has passed.
+- It flies to a meal by a shortest way. On the way to a perch, its first step may be in any direction, so no patch is out of the flock's reach.
 - The flock has 8 to 32 birds. One joins after a day when they ate 8 crumbs each on average, and the hungriest leaves after a day of less than 4.

@@ -99,12 +99,19 @@ fn Pigeon.notices_crumbs(self, ground: Ground, edit rng: Rng) -> Bool {
 
 // Flies by one of the shortest ways, and learns the perches that it passes. Returns true if it
 // stops for crumbs that it's flying over, which is how the flock finds a new source of food.
-fn Pigeon.fly(edit self, to: Patch, ground: Ground, edit rng: Rng) -> Bool {
-  claim if result { ground[@patch].crumbs > 0 } else { @patch == to }
+//
+// A bird that's bound for a perch is in no hurry, and its first step may be in any direction.
+// Shortest ways alone would never cross the corners of the square.
+fn Pigeon.fly(edit self, choice: Choice, ground: Ground, edit rng: Rng) -> Bool {
+  claim if result { ground[@patch].crumbs > 0 } else { @patch == choice.patch }
 
+  to = choice.patch
+  var may_stray = choice.is_perch()
   while @patch != to {
-    nearer = square.neighbours(@patch).filter(next => distance(next, to) < distance(@patch, to))
-    @patch = rng.choice(nearer) else panic("some step leads nearer")
+    steps = square.neighbours(@patch)
+      .filter(next => may_stray or distance(next, to) < distance(@patch, to))
+    @patch = rng.choice(steps) else panic("some step leads nearer")
+    may_stray = false
     @mind.learn_perch(@patch)
     if @notices_crumbs(ground, edit rng) { return true }
   }
@@ -187,7 +194,7 @@ pub fn Pigeon.act(
   var choice: Choice? = none, is_perching = false
   if not (@is_eating() and @is_hungry() and ground[@patch].crumbs > 0) {
     chosen = @mind.choose(@patch, time.hour, @is_hungry(), seen, edit rng)
-    has_stopped = @fly(chosen.patch, ground, edit rng)
+    has_stopped = @fly(chosen, ground, edit rng)
     is_perching = not has_stopped and chosen.is_perch()
     choice = chosen
   }

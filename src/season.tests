@@ -3,6 +3,7 @@ import random
 import ./calendar
 import ./game { Game }
 import ./hours { Hour }
+import ./pigeon { Entry }
 import ./session { respond }
 import ./square { Patch, patch_name }
 import ./stalls { Stall }
@@ -223,6 +224,15 @@ fn is_on_the_way(patch: Patch, from: Patch, to: Patch) -> Bool {
   square.distance(from, patch) + square.distance(patch, to) == square.distance(from, to)
 }
 
+// Whether a bird that set off from `from` could have passed over the patch during this entry. On
+// the way to a perch, its first step may be in any direction.
+fn could_pass(patch: Patch, from: Patch, entry: Entry) -> Bool {
+  choice = entry.choice else return false
+  if choice.patch == from { return false }
+  starts = if choice.is_perch() { square.neighbours(from) } else { [from] }
+  starts.any(start => is_on_the_way(patch, start, entry.patch))
+}
+
 test "a bird only learns of a perch by flying over it, and forgets none" (seed: Int, days: Days) {
   var rng = random.new(seed), world = World.new(edit rng)
   for _ in 0..days {
@@ -235,7 +245,7 @@ test "a bird only learns of a perch by flying over it, and forgets none" (seed: 
 
       stops = [knew[0]] + bird.diary.map(entry => entry.patch)
       for perch in perches[knew.size..] {
-        expect any leg in 1..stops.size { is_on_the_way(perch, stops[leg - 1], stops[leg]) }
+        expect any leg, entry in bird.diary { could_pass(perch, stops[leg], entry) }
       }
     }
   }
