@@ -3,7 +3,7 @@ import random
 import ./calendar
 import ./game { Game }
 import ./hours { Hour }
-import ./pigeon { Entry }
+import ./mind { Choice }
 import ./session { respond }
 import ./square { Patch, patch_name }
 import ./stalls { Stall }
@@ -224,13 +224,27 @@ fn is_on_the_way(patch: Patch, from: Patch, to: Patch) -> Bool {
   square.distance(from, patch) + square.distance(patch, to) == square.distance(from, to)
 }
 
-// Whether a bird that set off from `from` could have passed over the patch during this entry. On
-// the way to a perch, its first step may be in any direction.
-fn could_pass(patch: Patch, from: Patch, entry: Entry) -> Bool {
-  choice = entry.choice else return false
+// Whether a bird that set off from `from` on this choice could pass over the patch on its way to
+// `end`. If it's bound for a perch, its first step may be in any direction.
+fn could_pass(patch: Patch, from: Patch, choice: Choice, end: Patch) -> Bool {
   if choice.patch == from { return false }
   starts = if choice.is_perch() { square.neighbours(from) } else { [from] }
-  starts.any(start => is_on_the_way(patch, start, entry.patch))
+  starts.any(start => is_on_the_way(patch, start, end))
+}
+
+test "a bird only comes down where it chose to, or on its way there" (seed: Int, days: Days) {
+  var rng = random.new(seed), world = World.new(edit rng)
+  for _ in 0..days {
+    _ = world.run_day(calendar.ordinary_day, edit rng)
+    for bird in world.flock.birds {
+      stops = [bird.mind.perches[0]] + bird.diary.map(entry => entry.patch)
+      for leg, entry in bird.diary {
+        choice = entry.choice else continue
+        expect entry.patch == choice.patch
+          or could_pass(entry.patch, stops[leg], choice, choice.patch)
+      }
+    }
+  }
 }
 
 test "a bird only learns of a perch by flying over it, and forgets none" (seed: Int, days: Days) {
@@ -245,7 +259,9 @@ test "a bird only learns of a perch by flying over it, and forgets none" (seed: 
 
       stops = [knew[0]] + bird.diary.map(entry => entry.patch)
       for perch in perches[knew.size..] {
-        expect any leg, entry in bird.diary { could_pass(perch, stops[leg], entry) }
+        expect any leg, entry in bird.diary {
+          entry.choice is some(choice) and could_pass(perch, stops[leg], choice, entry.patch)
+        }
       }
     }
   }
