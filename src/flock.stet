@@ -197,6 +197,9 @@ pub fn Flock.act(
   claim @birds.size == old @birds.size
   claim every bird in 0..@birds.size { @chose_for_itself(old self, bird, time.hour) }
 
+  // It's shown the whole of the view that was just worked out, with nothing added or left out.
+  claim before Pigeon.act(_, _, shown) { last Flock.seen_by returned view and shown == view }
+
   claim @has_lived_since(old self, time.hour, time.hour)
 
   // Each crumb that leaves the ground goes to one bird, and the wrappers stay.
