@@ -48,6 +48,7 @@ pub spec fn thrown_away() -> Int { Market.rubbish.calls.sum(call => call.result?
 fn World.drop_rubbish(edit self, hour: Hour, crowd: F64, edit rng: Rng) {
   // Each piece goes in a bin or falls on the ground, and none does both.
   claim @rubbish_counted() == (old self).rubbish_counted() + thrown_away()
+  claim Market.rubbish.calls.size == 1
 
   for index, piece in @market.rubbish(hour, crowd, edit rng) {
     invariant @rubbish_counted() == (old self).rubbish_counted() + index
@@ -105,6 +106,9 @@ pub fn World.run_day(edit self, conditions: Conditions, edit rng: Rng) -> DayLog
   // The evening's accounts have each piece that was thrown away just once.
   claim @rubbish_counted() == thrown_away()
 
+  // The customers throw things away in each of the day's 48 quarters of an hour.
+  claim Market.rubbish.calls.size == 48
+
   // Wherever the stalls stand, habits wear off a little at a time, and only meals build them.
   claim @flock.has_same_birds_as(old @flock, result.flock_news)
   claim @flock.has_kept_habits_of(old @flock)
@@ -118,6 +122,8 @@ pub fn World.run_day(edit self, conditions: Conditions, edit rng: Rng) -> DayLog
   spec dawn = @flock
   routes = Sweeper.all.map(sweeper => @crew.rota(sweeper).route())
   for hour in opening..closing {
+    invariant Market.rubbish.calls.size == (hour - opening) * quarters
+
     if conditions.occasion is some(occasion) and occasion.hour == hour {
       log.occasion = (occasion, @mess(occasion.venue.patch()))
     }
@@ -127,6 +133,7 @@ pub fn World.run_day(edit self, conditions: Conditions, edit rng: Rng) -> DayLog
       // The night took a 25th at most, and from dawn on a memory can lose a fifth just once.
       invariant @flock.has_lived_since(dawn, opening - 1, hour)
       invariant @rubbish_counted() == thrown_away()
+      invariant Market.rubbish.calls.size == (hour - opening) * quarters + quarter
 
       time = Time { hour, quarter }
       @drop_rubbish(hour, conditions.crowd(), edit rng)
