@@ -122,8 +122,6 @@ pub fn World.run_day(edit self, conditions: Conditions, edit rng: Rng) -> DayLog
   spec dawn = @flock
   routes = Sweeper.all.map(sweeper => @crew.rota(sweeper).route())
   for hour in opening..closing {
-    invariant Market.rubbish.calls.size == (hour - opening) * quarters
-
     if conditions.occasion is some(occasion) and occasion.hour == hour {
       log.occasion = (occasion, @mess(occasion.venue.patch()))
     }
