@@ -4,6 +4,8 @@
 - SPEC.md gives a scrap three fates, and a bin isn't one. So a scrap is a piece of rubbish that reaches the ground. What goes in a bin is reported apart, and never comes out again.
 - A pigeon only chooses places that it remembers or where it sees a bird, so it could never find a new stall. Here it may stop for crumbs that it happens to fly over on the way to the place that it chose.
 - SPEC.md names no ending and no saved games. A game is one season, played in one sitting.
+- Should a trader's price stand for the day? Here it's worked out afresh at each offer, so if the player first moves a rival beside that patch, a price that was named earlier can be turned down.
+- Should a seed fix the season's weather? Here the orders affect the later days' weather too, so two timetables can't be compared in the same weather.
 
 ## Rules that must always hold
 1. Each piece of rubbish goes in one bin or becomes a scrap. Each scrap is swept, eaten or still lying there, and is never counted twice.
@@ -33,13 +35,14 @@ The game's opening text and its `help`, `plan` and `stalls` commands give the fe
 - Half of a stall's rubbish falls on its patch, and the rest beside it or at the nearest seat. A busier patch makes more.
 - The chip stall arrives on day 8 and the ices on day 15, each on the free patch nearest to its usual one.
 - A stall can stand on any patch without a landmark, or under the lamp post, the bunting or the tram wire.
-- A trader's price depends on passers-by, perches, droppings, rivals and a favourite spot. They always accept the price that they name, and each day have a hidden least price, from 60% to 100% of it.
+- A trader's price depends on passers-by, perches, droppings, rivals and a favourite spot. They accept the price that they name, unless another stall's move has raised it since. Each day they have a hidden least price, from 60% to 100% of it, rounded down.
 - A trader hears two offers a day, and moves once at most. An offer below half of their least ends the day's talks, and adds £4 to their prices for the season.
 
 **Pigeons**
 - A pigeon sees birds up to three patches away, but not past the clock tower or the plane tree. It's drawn most to those that are eating and well fed.
 - It remembers a meal by place and hour, and tries the hours on either side too. Being shooed weakens the memory faster than finding nothing.
-- It holds 5 crumbs and digests one every two hours. The fuller it is, the more it fouls.
+- A sweeper shoos only the birds that come down to eat on the patch being swept, and not those that are perched above it.
+- A pigeon holds 5 crumbs and digests one every two hours. The fuller it is, the more it fouls.
 - A hungry bird waits on the perch nearest to its likeliest meal. If it expects none, or keeps being let down, it roams between the perches that it has passed.
 - It flies to a meal by a shortest way. On the way to a perch, its first step may be in any direction, so no patch is out of the flock's reach.
 - The flock has 8 to 32 birds. One joins after a day when they ate 8 crumbs each on average, and the hungriest leaves after a day of less than 4.

@@ -45,7 +45,8 @@ to be, and `watch` tells where one pigeon went and why.
 **Choices**
 - Each time that the flock moves, each pigeon has one turn. It only sets off for a perch that it
   knows, a place where it expects food at about that hour, or another bird that's eating in its own
-  view. It stops short only where there are crumbs.
+  view. It comes down anywhere else only if there are crumbs there. That they're on its way is only
+  tested.
 - A pigeon is shown all the birds in its view and no others, with where they really are, whether
   they're really eating and how full they really are. The line of sight, and that a bird learns a
   new perch only by flying over it, are only tested.
@@ -62,8 +63,9 @@ to be, and `watch` tells where one pigeon went and why.
   otherwise takes just that cost. It pays £80 less the complaints, or nothing if there are more, and
   £25 for pleased guests. Warnings count the days running with 60 complaints or more. Adding up the
   wages and rent, counting the complaints and judging an occasion are only tested.
-- A trader accepts their asking price if you have the money. A deal costs just what you offered, and
-  an offer that is turned down costs nothing. No line but an offer or `go` changes the purse.
+- A trader accepts their present asking price if you have the money. That can differ from an earlier
+  quote if you've moved another stall since. A deal costs just what you offered, and an offer that is
+  turned down takes nothing from the purse. No line but an offer or `go` changes the purse.
 - An order, offer or day that the game refuses changes nothing, and nor does looking at things or a
   line that isn't understood. No two stalls share a patch.
 
@@ -74,8 +76,9 @@ fresh random number.
 
 ## What's only tested
 
-Everything else, including that the flock learns the stalls' and sweepers' hours and keeps calling
-at an old pitch for weeks; that memories do fade; shooing, routes, bins, complaints and traders'
-prices; reading commands; that the printed maps, totals, quotes and pay slips are the game's real
-figures; that a seed repeats its game; and that a good timetable lasts the season while an idle
-keeper is dismissed.
+Everything else, including that the flock learns the stalls' and sweepers' hours, finds a stall
+wherever it stands and keeps calling at an old pitch for weeks; that memories do fade; shooing,
+routes, bins, complaints and traders' prices; reading commands and carrying out orders; that the
+printed maps, totals, quotes and pay slips are the game's real figures; that a seed repeats its
+game; when the game ends; and that a good timetable lasts the season while an idle keeper is
+dismissed.
