@@ -58,3 +58,35 @@ test "every pigeon on the roll can be watched" {
   expect say(edit game, "watch nobody") == "No pigeon has that name. Type birds to list them."
   expect say(edit game, "habits").contains("\nC2 ")
 }
+
+// The answer to the last of these lines, in a new game with seed 1.
+fn last_answer(lines: [Str]) -> Text {
+  var game = Game.new(1), answer = ""
+  for line in lines { answer = say(edit game, line) }
+  answer
+}
+
+test "a trader takes the price that was named, though a rival has since moved next door" {
+  expect last_answer(["ask noodles F3"]).ends_with("To close the deal: offer noodles F3 0")
+  expect last_answer(["ask noodles F3", "offer fruit G3 10", "offer noodles F3 0"]) == """
+    Mr Lin shakes on £0, and wheels the stall to F3.
+    Nobody tells the pigeons.
+    A day costs £41: £35 in wages and £6 for bins. You have £140.
+    """
+}
+
+test "a counter-offer stands, though the remarks describe the square as it is now" {
+  var game = Game.new(1)
+  expect say(edit game, "offer bakery B1 9")
+    == "Mrs Okafor frowns. \"Make it £14. I'll hear one more offer.\""
+  expect say(edit game, "offer fruit A1 50").starts_with("Old Tom shakes on £50,")
+  expect say(edit game, "ask bakery B1") == """
+    Mrs Okafor looks over B1.
+      "I'd lose passing trade."
+      "I'd have the competition at my elbow."
+      "I'd want £14."
+    To close the deal: offer bakery B1 14
+    """
+  expect say(edit game, "offer bakery B1 14").starts_with("Mrs Okafor shakes on £14,")
+  expect game.purse == 86
+}
