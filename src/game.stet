@@ -48,9 +48,14 @@ pub type Game {
 }
   // The keeper never spends money that isn't there.
   claim @purse >= 0
+  claim @talks.size == Stall.all.size
   // Only the passing of a day changes a bird or the mess.
   claim every method {
     @last_evening.day != old @last_evening.day or @is_undisturbed_since(old self)
+  }
+  // Until the day passes, no trader goes back on a price.
+  claim every method {
+    @last_evening.day != old @last_evening.day or @has_kept_prices_of(old self)
   }
 
 pub fn Game.new(seed: Int) -> Game uses nothing {
@@ -76,6 +81,30 @@ pub spec fn Game.is_undisturbed_since(self, before: Game) -> Bool {
   identical(@world.flock, before.world.flock)
     and @world.ground == before.world.ground
     and @world.droppings == before.world.droppings
+}
+
+// Whether this move is off until tomorrow, as its trader has done talking, or one who has is there.
+pub spec fn Game.is_ruled_out(self, stall: Stall, to: Patch) -> Bool {
+  @talks[Int(stall)].stage == :finished or any pitch in @world.market.pitches {
+    pitch.patch == to and @talks[Int(pitch.stall)].stage == :finished
+  }
+}
+
+// Whether each move that had a price still has one that's no higher, or else is off for good today.
+pub spec fn Game.has_kept_prices_of(self, before: Game) -> Bool {
+  every stall: Stall, to: Patch {
+    if before.is_ruled_out(stall, to) { @is_ruled_out(stall, to) }
+  }
+    and every stall: Stall, to: Patch {
+      if before.open_talks(stall, to) returns pitch and not @is_ruled_out(stall, to) {
+        @open_talks(stall, to) returns pitch_now
+          and pitch_now == pitch
+          and if before.asking_price(pitch, to) returns was
+              and @asking_price(pitch, to) returns now {
+                now <= was
+              }
+      }
+    }
 }
 
 // Whether the square is one day on from `before`, with every scrap and every habit accounted for.

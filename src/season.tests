@@ -218,6 +218,36 @@ test "a trader takes the price that they've just named" (
   expect game.world.market.pitches.filter(pitch => pitch.stall != stall) == others
 }
 
+type Bid { stall: Stall, patch: Patch, pounds: Int where 0 <= it <= 40 }
+
+test "a trader takes any price that they've named that morning" (seed: Int, bids: List<Bid>) {
+  set_time_limit(120s)
+  var game = Game.new(seed), named = Set<(Stall, Patch, Int)>()
+  for bid in bids {
+    for stall in Stall.all {
+      for patch in square.patches {
+        move = "{stall.name} {patch_name(patch)}"
+        quote = respond(edit game, "ask {move}").text
+        if not quote.contains("To close the deal") { continue }
+        named.add((stall, patch, number_after(quote, "offer {move} ")))
+      }
+    }
+
+    reply = respond(edit game, typed(:offer(bid.stall, bid.patch, u8(bid.pounds)))).text
+    if reply.contains("Make it") {
+      named.add((bid.stall, bid.patch, number_after(reply, "Make it £")))
+    }
+  }
+
+  for (stall, patch, price) in named {
+    is_talking = game.talks_with(stall).stage != :finished
+    if not is_talking or not game.world.market.is_free(patch) or price > game.purse { continue }
+    var trial = copy game
+    reply = respond(edit trial, "offer {stall.name} {patch_name(patch)} {price}").text
+    expect reply.contains("shakes on £{price},")
+  }
+}
+
 type Days = Int where 1 <= it <= 4
 
 fn is_on_the_way(patch: Patch, from: Patch, to: Patch) -> Bool {

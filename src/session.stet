@@ -120,6 +120,9 @@ pub fn respond(edit game: Game, line: Str) -> Answer uses nothing {
   claim game.is_undisturbed_since(old game)
     or (commands.parse(line) returns :go and game.is_a_day_after(old game))
 
+  // No other line takes back a price that a trader has named.
+  claim game.has_kept_prices_of(old game) or commands.parse(line) returns :go
+
   // Apart from a day's own cost, the keeper pays only the sum that was typed in an offer.
   claim game.purse == old game.purse
     or commands.parse(line) returns :go
