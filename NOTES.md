@@ -4,7 +4,6 @@
 - SPEC.md gives a scrap three fates, and a bin isn't one. So a scrap is a piece of rubbish that reaches the ground. What goes in a bin is reported apart, and never comes out again.
 - A pigeon only chooses places that it remembers or where it sees a bird, so it could never find a new stall. Here it may stop for crumbs that it happens to fly over on the way to the place that it chose.
 - SPEC.md names no ending and no saved games. A game is one season, played in one sitting.
-- Should a trader's price stand for the day? Here it's worked out afresh at each offer, so if the player first moves a rival beside that patch, a price that was named earlier can be turned down.
 - Should a seed fix the season's weather? Here the orders affect the later days' weather too, so two timetables can't be compared in the same weather.
 
 ## Rules that must always hold
@@ -13,8 +12,9 @@
 3. Moving a stall doesn't change what any bird expects. Habits only wear off a little at a time, by a quarter in a day at most.
 4. Pigeons eat only what's edible, and foul only what lies beneath their perches.
 5. I never spend money that I don't have, and I pay just what I was told or what I offered.
-6. An order that's refused changes nothing, and looking at things is free.
+6. An order that's refused changes nothing, and nor does looking at things or asking a price.
 7. The same seed and the same orders give the same game.
+8. Once a trader has named a price for a patch, they take it for the rest of that morning, so long as they're still talking, the patch is free and I have the money.
 
 ## Other rules that a player would notice
 The game's opening text and its `help`, `plan` and `stalls` commands give the fee, the wages, the rent and the stalls' hours.
@@ -35,7 +35,9 @@ The game's opening text and its `help`, `plan` and `stalls` commands give the fe
 - Half of a stall's rubbish falls on its patch, and the rest beside it or at the nearest seat. A busier patch makes more.
 - The chip stall arrives on day 8 and the ices on day 15, each on the free patch nearest to its usual one.
 - A stall can stand on any patch without a landmark, or under the lamp post, the bunting or the tram wire.
-- A trader's price depends on passers-by, perches, droppings, rivals and a favourite spot. They accept the price that they name, unless another stall's move has raised it since. Each day they have a hidden least price, from 60% to 100% of it, rounded down.
+- A trader's price depends on passers-by, perches, droppings, rivals and a favourite spot. Their full price for a patch is the lowest that it has been that morning while the patch was free, whether or not I asked. So another stall's move may lower it at once, but raises it only from the next morning, when prices are worked out afresh.
+- A trader's remarks describe the square as it stands, even if the price is from earlier. A price doesn't reserve a patch.
+- Each day a trader has a hidden least price, from 60% to 100% of the full price, rounded down. A counter-offer is halfway between the two.
 - A trader hears two offers a day, and moves once at most. An offer below half of their least ends the day's talks, and adds £4 to their prices for the season.
 
 **Pigeons**

@@ -63,9 +63,11 @@ to be, and `watch` tells where one pigeon went and why.
   otherwise takes just that cost. It pays £80 less the complaints, or nothing if there are more, and
   £25 for pleased guests. Warnings count the days running with 60 complaints or more. Adding up the
   wages and rent, counting the complaints and judging an occasion are only tested.
-- A trader accepts their present asking price if you have the money. That can differ from an earlier
-  quote if you've moved another stall since. A deal costs just what you offered, and an offer that is
-  turned down takes nothing from the purse. No line but an offer or `go` changes the purse.
+- A trader who's still talking accepts their asking price for a free patch if you have the money,
+  and no line but `go` raises that price. That it's the lowest of the morning, and is worked out
+  afresh the next day, is only tested.
+- A deal costs just what you offered, and an offer that is turned down takes nothing from the purse.
+  No line but an offer or `go` changes the purse.
 - An order, offer or day that the game refuses changes nothing, and nor does looking at things or a
   line that isn't understood. No two stalls share a patch.
 

@@ -25,7 +25,7 @@ pub fn quote(game: Game, pitch: Pitch, to: Patch) -> Text {
   stall = pitch.stall
   var lines: List<Text> = ["{stall.trader} looks over {patch_name(to)}."]
   for concern in Concern.all {
-    gain = haggling.gain(game.world, pitch, to, concern)
+    gain = haggling.gain(game.world.market, game.world.droppings, pitch, to, concern)
     if gain != 0 { lines.push("  \"{remark(stall, concern, gain > 0)}\"") }
   }
 

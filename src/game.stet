@@ -5,7 +5,7 @@ import ./contract { Ending }
 import ./haggling { Reply, Talks }
 import ./hours { Hour, Span }
 import ./square { Patch }
-import ./stalls { Pitch, Stall }
+import ./stalls { Market, Pitch, Stall }
 import ./sweepers { Sweeper }
 import ./world { DayLog, World }
 
@@ -40,7 +40,8 @@ pub data Evening { day: Int, log: DayLog, cost: Int, pay: Int }
 pub type Game {
   pub readonly seed: Int,
   pub readonly world: World,
-  talks: List<Talks>,  // for each stall
+  talks: List<Talks>,                  // for each stall
+  earlier_markets: List<Market> = [],  // how the stalls stood before each of this morning's moves
   pub readonly last_evening: Evening,
   pub readonly conditions: Conditions,  // of the day that's being planned
   pub readonly purse: Int = contract.first_purse,
@@ -141,8 +142,17 @@ pub fn Game.open_talks(self, stall: Stall, to: Patch) -> Pitch {
   pitch
 }
 
+// The least that would have made up for the move at any time this morning when the patch was free.
+fn Game.lowest_compensation(self, pitch: Pitch, to: Patch) -> Size {
+  now = haggling.compensation(@world.market, @world.droppings, pitch, to)
+  earlier = @earlier_markets
+    .filter(market => market.is_free(to))
+    .map(market => haggling.compensation(market, @world.droppings, pitch, to))
+  min(now, earlier.min() else now)
+}
+
 pub fn Game.asking_price(self, pitch: Pitch, to: Patch) -> Int {
-  @talks_with(pitch.stall).asking(haggling.compensation(@world, pitch, to))
+  @talks_with(pitch.stall).asking(@lowest_compensation(pitch, to))
 }
 
 pub fn Game.offer(edit self, stall: Stall, to: Patch, pounds: Size) -> Reply {
@@ -167,9 +177,10 @@ pub fn Game.offer(edit self, stall: Stall, to: Patch, pounds: Size) -> Reply {
   pitch = @open_talks(stall, to)
   if pounds > @purse { fail Refusal.cannot_afford(pounds) }
 
-  reply = @talks[Int(stall)].answer(haggling.compensation(@world, pitch, to), pounds)
+  reply = @talks[Int(stall)].answer(@lowest_compensation(pitch, to), pounds)
   if reply == :deal {
     @purse -= pounds
+    @earlier_markets.push(@world.market)
     @world.market.move(stall, to)
   }
 
@@ -214,5 +225,6 @@ pub fn Game.play_day(edit self) {
   @last_evening = Evening { day, log, cost, pay }
   @conditions = calendar.draw_conditions(day + 1, edit rng)
   @world.market.admit_new_stalls(day + 1)
+  @earlier_markets.clear()
   for edit talks in @talks { talks.next_day(edit rng) }
 }

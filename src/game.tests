@@ -56,3 +56,35 @@ test "the chips come on day 8 and the ices on day 15" {
     game.play_day()
   }
 }
+
+// Each trader who's yet to hear an offer wants the lowest price that each free patch has had today.
+// `lowest` has those prices from earlier in the morning, and is brought up to date.
+fn expect_lowest_prices(game: Game, edit lowest: Map<(Stall, Patch), Int>) {
+  (market, droppings) = (game.world.market, game.world.droppings)
+  for pitch in market.pitches {
+    if game.talks_with(pitch.stall).stage != :fresh { continue }
+    for to in square.patches.filter(patch => market.is_free(patch)) {
+      now = haggling.compensation(market, droppings, pitch, to)
+      edit price = lowest.get_or_insert((pitch.stall, to), now)
+      price = min(price, now)
+      expect game.asking_price(pitch, to) == price
+    }
+  }
+}
+
+test "a price is the lowest that it has been that morning while the patch was free" (seed: Int) {
+  set_time_limit(120s)
+  var game = Game.new(seed), rng = random.new(seed)
+  game.purse = 1_000_000
+  while game.day() <= 15 {  // By then every stall has come.
+    var lowest = Map<(Stall, Patch), Int>()
+    expect_lowest_prices(game, edit lowest)
+    for pitch in rng.sample(game.world.market.pitches, 3) {
+      free = square.patches.filter(patch => game.world.market.is_free(patch))
+      expect game.offer(pitch.stall, free[rng.below(free.size)], 10_000) == :deal
+      expect_lowest_prices(game, edit lowest)
+    }
+
+    game.play_day()
+  }
+}

@@ -1,8 +1,8 @@
 // What a trader wants for moving, and how they answer an offer.
 import random { Rng }
+import ./droppings { Droppings }
 import ./square { Landmark, Patch, distance }
-import ./stalls { Pitch, Stall }
-import ./world { World }
+import ./stalls { Market, Pitch, Stall }
 
 const trouble_of_moving = 8
 const grudge_per_insult = 4
@@ -27,24 +27,38 @@ fn is_rival(other: Pitch, stall: Stall, patch: Patch) -> Bool {
 }
 
 // What the concern adds to the worth of a pitch, in pounds.
-fn worth(world: World, stall: Stall, patch: Patch, concern: Concern) -> Int {
+fn worth(
+  market: Market,
+  droppings: Droppings,
+  stall: Stall,
+  patch: Patch,
+  concern: Concern,
+) -> Int {
   match concern {
     :passers_by => 8 * square.footfall(patch)
     :perch => if square.is_perch(patch) { -8 } else { 0 }
-    :droppings => -world.droppings.on(patch)
-    :rivals => -6 * world.market.pitches.count(other => is_rival(other, stall, patch))
+    :droppings => -droppings.on(patch)
+    :rivals => -6 * market.pitches.count(other => is_rival(other, stall, patch))
     :favourite_spot => if distance(favourite(stall).patch(), patch) <= 1 { 10 } else { 0 }
   }
 }
 
 // How much better off the trader would be after the move, or worse off if it's negative.
-pub fn gain(world: World, pitch: Pitch, to: Patch, concern: Concern) -> Int {
-  worth(world, pitch.stall, to, concern) - worth(world, pitch.stall, pitch.patch, concern)
+pub fn gain(
+  market: Market,
+  droppings: Droppings,
+  pitch: Pitch,
+  to: Patch,
+  concern: Concern,
+) -> Int {
+  worth(market, droppings, pitch.stall, to, concern)
+    - worth(market, droppings, pitch.stall, pitch.patch, concern)
 }
 
 // What would make up for the move. A trader goes to a much better pitch for nothing.
-pub fn compensation(world: World, pitch: Pitch, to: Patch) -> Size {
-  max(trouble_of_moving - Concern.all.sum(concern => gain(world, pitch, to, concern)), 0)
+pub fn compensation(market: Market, droppings: Droppings, pitch: Pitch, to: Patch) -> Size {
+  total_gain = Concern.all.sum(concern => gain(market, droppings, pitch, to, concern))
+  max(trouble_of_moving - total_gain, 0)
 }
 
 pub type Stage = fresh | haggling | finished

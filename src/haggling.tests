@@ -1,4 +1,5 @@
 import ./square { at }
+import ./world { World }
 
 // The trader's replies, when the move is worth £40 and they'd take £30.
 fn replies(offers: [Size]) -> List<Reply> {
@@ -22,10 +23,12 @@ test "an insult raises the price on later days" {
 
 test "the price follows what the trader gains and loses" {
   var rng = random.new(1)
-  world = World.new(edit rng)
+  World { market, droppings, .. } = World.new(edit rng)
   bakery = Pitch { stall: :bakery, patch: at("C2") }
-  expect compensation(world, bakery, at("B1")) == 8 + 8           // fewer passers-by
-  expect compensation(world, bakery, at("B2")) == 8 + 8           // under the lamp
-  expect compensation(world, bakery, at("D4")) == 8 + 10 + 2 * 6  // off the church, by two rivals
-  expect compensation(world, Pitch { stall: :flowers, patch: at("E2") }, at("C3")) == 0
+  expect compensation(market, droppings, bakery, at("B1")) == 8 + 8  // fewer passers-by
+  expect compensation(market, droppings, bakery, at("B2")) == 8 + 8  // under the lamp
+
+  // off the church, by two rivals
+  expect compensation(market, droppings, bakery, at("D4")) == 8 + 10 + 2 * 6
+  expect compensation(market, droppings, Pitch { stall: :flowers, patch: at("E2") }, at("C3")) == 0
 }

@@ -90,3 +90,40 @@ test "a counter-offer stands, though the remarks describe the square as it is no
   expect say(edit game, "offer bakery B1 14").starts_with("Mrs Okafor shakes on £14,")
   expect game.purse == 86
 }
+
+test "a move doesn't raise a price until the next morning, even one that I never asked for" {
+  expect last_answer(["offer fruit A1 34", "ask bakery B1"]).ends_with("offer bakery B1 16")
+  expect last_answer(["offer fruit A1 34", "offer bakery B1 13"]).contains("shakes on £13,")
+  expect last_answer(["offer fruit A1 34", "go", "ask bakery B1"]).ends_with("offer bakery B1 22")
+}
+
+test "the lowest price of the morning stands, though it came between two moves" {
+  var game = Game.new(1)
+  expect say(edit game, "ask bakery C3").ends_with("offer bakery C3 16")
+  expect say(edit game, "offer fruit A3 0").contains("shakes on £0,")
+  expect say(edit game, "offer noodles D4 18").contains("shakes on £18,")
+  expect say(edit game, "ask bakery C3") == """
+    Mrs Okafor looks over C3.
+      "There's more passing trade."
+      "I'd have the competition at my elbow."
+      "I'd miss the church steps."
+      "I'd want £10."
+    To close the deal: offer bakery C3 10
+    """
+  expect say(edit game, "offer bakery C3 10").contains("shakes on £10,")
+}
+
+test "a patch has no price while it's taken" {
+  var game = Game.new(1)
+  expect say(edit game, "ask bakery E2") == "There's no room for a stall at E2."
+  expect say(edit game, "offer fruit F3 16").contains("shakes on £16,")
+  expect say(edit game, "offer flowers D2 0").contains("shakes on £0,")
+  expect say(edit game, "ask bakery E2").ends_with("offer bakery E2 24")
+}
+
+test "a price doesn't reserve a patch" {
+  var game = Game.new(1)
+  expect say(edit game, "ask fruit D2").ends_with("offer fruit D2 24")
+  expect say(edit game, "offer bakery D2 8").contains("shakes on £8,")
+  expect say(edit game, "offer fruit D2 24") == "There's no room for a stall at D2."
+}
