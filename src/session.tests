@@ -127,3 +127,24 @@ test "a price doesn't reserve a patch" {
   expect say(edit game, "offer bakery D2 8").contains("shakes on £8,")
   expect say(edit game, "offer fruit D2 24") == "There's no room for a stall at D2."
 }
+
+// The forecasts for days 2 to 4 with seed 1, and then the answer to an offer on day 4.
+fn luck_after(first_orders: [Str]) -> List<Text> {
+  var game = Game.new(1), heard = List<Text>()
+  for order in first_orders { _ = say(edit game, order) }
+  for _ in 0..3 {
+    heard.extend(
+      say(edit game, "go")
+        .lines()
+        .filter(line => line.starts_with("It will be"))
+        .map(line => "{line}")
+    )
+  }
+
+  heard + [say(edit game, "offer bakery B1 9")]
+}
+
+test "one more bin changes neither the weather nor how firm a trader is" {
+  heard = luck_after([])
+  expect heard.size == 4 and luck_after(["bin A1"]) == heard
+}
