@@ -61,14 +61,15 @@ pub fn compensation(market: Market, droppings: Droppings, pitch: Pitch, to: Patc
   max(trouble_of_moving - total_gain, 0)
 }
 
+pub type Firmness = Int where 60 <= it <= 100
 pub type Stage = fresh | haggling | finished
 pub type Reply = deal | counter(pounds: Int) | walks_off | insulted
 
 // Where talks with one trader stand.
 pub type Talks {
-  pub readonly stage: Stage = :fresh,   // today
-  pub readonly grudge: Size = 0,        // added to every price for the rest of the season
-  firmness: Int where 60 <= it <= 100,  // the least they'll take today, as a percentage
+  pub readonly stage: Stage = :fresh,  // today
+  pub readonly grudge: Size = 0,       // added to every price for the rest of the season
+  pub readonly firmness: Firmness,     // the least they'll take today, as a percentage
 }
 
 pub fn Talks.new(edit rng: Rng) -> Talks { Talks { firmness: 60 + rng.below(41) } }

@@ -248,6 +248,28 @@ test "a trader takes any price that they've named that morning" (seed: Int, bids
   }
 }
 
+fn luck_today(game: Game) -> (calendar.Weather, List<Int>) {
+  (game.conditions.weather, Stall.all.map(stall => Int(game.talks_with(stall).firmness)))
+}
+
+test "whatever the orders, a seed has the same weather and equally firm traders" (
+  seed: Int,
+  moves: List<Move>,
+) {
+  set_time_limit(120s)
+  var game = Game.new(seed), untouched = copy game
+  for move in moves + [Move.go] {
+    is_last = respond(edit game, typed(move)).is_last
+    if untouched.day() < game.day() {
+      if untouched.ending() is not none { break }
+      untouched.play_day() catch _ { break }  // Its purse has run out.
+    }
+
+    expect luck_today(game) == luck_today(untouched)
+    if is_last { break }
+  }
+}
+
 type Days = Int where 1 <= it <= 4
 
 fn is_on_the_way(patch: Patch, from: Patch, to: Patch) -> Bool {
