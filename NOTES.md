@@ -4,7 +4,6 @@
 - SPEC.md gives a scrap three fates, and a bin isn't one. So a scrap is a piece of rubbish that reaches the ground. What goes in a bin is reported apart, and never comes out again.
 - A pigeon only chooses places that it remembers or where it sees a bird, so it could never find a new stall. Here it may stop for crumbs that it happens to fly over on the way to the place that it chose.
 - SPEC.md names no ending and no saved games. A game is one season, played in one sitting.
-- Should a seed fix the season's weather? Here the orders affect the later days' weather too, so two timetables can't be compared in the same weather.
 
 ## Rules that must always hold
 1. Each piece of rubbish goes in one bin or becomes a scrap. Each scrap is swept, eaten or still lying there, and is never counted twice.
@@ -15,6 +14,7 @@
 6. An order that's refused changes nothing, and nor does looking at things or asking a price.
 7. The same seed and the same orders give the same game.
 8. Once a trader has named a price for a patch, they take it for the rest of that morning, so long as they're still talking, the patch is free and I have the money.
+9. Two games with the same seed have the same weather and equally firm traders on every day that both reach.
 
 ## Other rules that a player would notice
 The game's opening text and its `help`, `plan` and `stalls` commands give the fee, the wages, the rent and the stalls' hours.
@@ -23,6 +23,7 @@ The game's opening text and its `help`, `plan` and `stalls` commands give the fe
 - The purse starts at £150. A day is paid for before it opens, and its pay is never below £0. A day with no sweepers and no bins is free, so the player is never stuck.
 - Three days running with 60 complaints or more end the game, even on the last day. It also ends at `quit`, or when the input ends.
 - The flock has lived for a week under the last keeper, whose rounds and bins stand until they're changed.
+- The seed alone fixes each day's weather, and how firm each trader is that day. Two days in ten are wet, and three are sunny. Customers and pigeons may still fall differently under different orders.
 - Saturday is the busiest day and Sunday the quietest. Sun brings more people. Rain brings fewer, and washes off half of each patch's droppings, rounded up, but no scraps.
 - On days 6, 12, 20 and 27 an occasion pays £25 if its patch has no more mess than people overlook as it begins. It's announced three days ahead.
 

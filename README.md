@@ -12,8 +12,9 @@ when they ate, follow birds that are eating, and foul whatever is beneath their 
     stet build
     tmp/main --seed 1
 
-Leave out `--seed` for a random season. Type one command on each line, and `help` lists them all.
-Here's a first morning:
+Leave out `--seed` for a random season. A seed has the same weather whatever you do, so you can
+replay it to compare timetables. Type one command on each line, and `help` lists them all. Here's a
+first morning:
 
     report
     round cleo 17-19 C3 B4 B5
@@ -70,6 +71,11 @@ to be, and `watch` tells where one pigeon went and why.
   No line but an offer or `go` changes the purse.
 - An order, offer or day that the game refuses changes nothing, and nor does looking at things or a
   line that isn't understood. No two stalls share a patch.
+
+**Weather and traders**
+- After the first day, each day's weather and each trader's firmness are drawn from just the seed
+  and the day's number. On any day, no order or offer changes them. Firmness is from 60% to 100%.
+  The odds, and that they vary, are only tested.
 
 The proofs begin once a line has been read as a command, and stop short of the text that's printed.
 They're about calls that return: arithmetic and indexes that aren't proved safe are checked at run

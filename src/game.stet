@@ -4,6 +4,7 @@ import ./calendar { Conditions }
 import ./contract { Ending }
 import ./haggling { Reply, Talks }
 import ./hours { Hour, Span }
+import ./luck { Luck }
 import ./square { Patch }
 import ./stalls { Market, Pitch, Stall }
 import ./sweepers { Sweeper }
@@ -58,6 +59,15 @@ pub type Game {
   claim every method {
     @last_evening.day != old @last_evening.day or @has_kept_prices_of(old self)
   }
+  // A new day's weather and firmness come from the seed alone, and then stand until it has passed.
+  claim every method {
+    @seed == old @seed
+      and if @last_evening.day == old @last_evening.day {
+        @has_same_luck_as(old self)
+      } else {
+        @has_luck(luck.on_later_day(@seed, @day()))
+      }
+  }
 
 pub fn Game.new(seed: Int) -> Game uses nothing {
   var rng = random.stream(seed, 0), world = World.new(edit rng), log = DayLog {}
@@ -67,8 +77,8 @@ pub fn Game.new(seed: Int) -> Game uses nothing {
 
   for place in inherited_bins.words() { world.bins.place(square.at(place)) }
   for _ in 0..days_of_history { log = world.run_day(calendar.ordinary_day, edit rng) }
-  talks = Stall.all.map(_ => Talks.new(edit rng))
-  conditions = calendar.draw_conditions(1, edit rng)
+  Luck { firmness, conditions } = luck.draw(1, edit rng)
+  talks = firmness.map(Talks.new)
   Game { seed, world, talks, conditions, last_evening: Evening { day: 0, log, cost: 0, pay: 0 } }
 }
 
@@ -106,6 +116,15 @@ pub spec fn Game.has_kept_prices_of(self, before: Game) -> Bool {
               }
       }
     }
+}
+
+pub spec fn Game.has_luck(self, drawn: Luck) -> Bool {
+  @conditions == drawn.conditions and @talks.map(talks => talks.firmness) == drawn.firmness
+}
+
+pub spec fn Game.has_same_luck_as(self, before: Game) -> Bool {
+  @conditions == before.conditions
+    and @talks.map(talks => talks.firmness) == before.talks.map(talks => talks.firmness)
 }
 
 // Whether the square is one day on from `before`, with every scrap and every habit accounted for.
@@ -223,8 +242,10 @@ pub fn Game.play_day(edit self) {
   @purse += pay - cost
   @warnings = contract.warnings_after(@warnings, log.complaints.total())
   @last_evening = Evening { day, log, cost, pay }
-  @conditions = calendar.draw_conditions(day + 1, edit rng)
+
+  tomorrow = luck.on_later_day(@seed, day + 1)
+  @conditions = tomorrow.conditions
   @world.market.admit_new_stalls(day + 1)
   @earlier_markets.clear()
-  for edit talks in @talks { talks.next_day(edit rng) }
+  for index, edit talks in @talks { talks.next_day(tomorrow.firmness[index]) }
 }

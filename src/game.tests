@@ -47,6 +47,18 @@ test "the inherited orders give a fair start, but don't last the season" {
   expect game.ending() == :dismissed and game.last_evening.day > 14
 }
 
+test "a seed's first morning has its own history, forecast and traders" {
+  (seed, complaints, weather, firmness) = each(
+    (1, 14, calendar.Weather.cloud, [84, 88, 64, 95, 72, 96]),
+    (2, 13, calendar.Weather.sun, [87, 97, 94, 89, 79, 93]),
+    (5, 11, calendar.Weather.cloud, [65, 75, 70, 95, 87, 100]),
+  )
+  game = Game.new(seed)
+  expect game.last_evening.log.complaints.total() == complaints
+  expect game.conditions.weather == weather
+  expect game.talks.map(talks => Int(talks.firmness)) == firmness
+}
+
 test "the chips come on day 8 and the ices on day 15" {
   var game = Game.new(1)
   game.purse = 10_000  // However the days go, they can be paid for.

@@ -72,11 +72,11 @@ pub type Talks {
   pub readonly firmness: Firmness,     // the least they'll take today, as a percentage
 }
 
-pub fn Talks.new(edit rng: Rng) -> Talks { Talks { firmness: 60 + rng.below(41) } }
+pub fn draw_firmness(edit rng: Rng) -> Firmness { 60 + rng.below(41) }
 
-pub fn Talks.next_day(edit self, edit rng: Rng) {
-  self = Talks { ..Talks.new(edit rng), grudge: @grudge }
-}
+pub fn Talks.new(firmness: Firmness) -> Talks { Talks { firmness } }
+
+pub fn Talks.next_day(edit self, firmness: Firmness) { self = Talks { firmness, grudge: @grudge } }
 
 fn Talks.least(self, compensation: Size) -> Int { (compensation + @grudge) * @firmness / 100 }
 

@@ -14,10 +14,10 @@ expect replies([15, 29]) == [Reply.counter(35), Reply.walks_off]
 expect replies([14]) == [Reply.insulted]
 
 test "an insult raises the price on later days" {
-  var talks = Talks { firmness: 75 }, rng = random.new(1)
+  var talks = Talks { firmness: 75 }
   _ = talks.answer(40, 0)
   expect talks.stage == :finished
-  talks.next_day(edit rng)
+  talks.next_day(90)
   expect talks.stage == :fresh and talks.asking(40) == 44
 }
 
