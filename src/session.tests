@@ -148,3 +148,8 @@ test "one more bin changes neither the weather nor how firm a trader is" {
   heard = luck_after([])
   expect heard.size == 4 and luck_after(["bin A1"]) == heard
 }
+
+test "the help says how to read a map" {
+  expect last_answer(["help"])
+    .ends_with("\nOn a map, 2h means 200 to 299, and ## means 1,000 or more.")
+}
