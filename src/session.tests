@@ -153,3 +153,17 @@ test "the help says how to read a map" {
   expect last_answer(["help"])
     .ends_with("\nOn a map, 2h means 200 to 299, and ## means 1,000 or more.")
 }
+
+// The counts below 2,000 that a map draws with this mark.
+fn counts_drawn_as(mark: Str) -> List<Int> {
+  List
+    .filled_by(2000, count => count)
+    .filter(count => maps.counts("", _ => count)[2].ends_with(mark))
+}
+
+test "the help gives the very counts that a map draws with each mark" {
+  (hundreds, many) = (counts_drawn_as("2h"), counts_drawn_as("##"))
+  expect help().contains("2h means {hundreds[0]} to {hundreds[hundreds.size - 1]},")
+  expect help().contains("## means {many[0].with_commas()} or more")
+  expect many[0] + many.size == 2000
+}
