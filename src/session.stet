@@ -44,7 +44,7 @@ fn help() -> Text {
     The market is open from {hours.opening} to {hours.closing}. A round replaces that sweeper's orders for
     those hours only. Sweepers clean each patch that they cross, and empty its bin.
     Name a stop twice to linger there. A bin holds {bins.capacity} pieces, and costs £{contract.bin_rent} a day.
-    On a map, 2h means 200 or so, and ## means 1,000 or more.
+    On a map, 2h means 200 to 299, and ## means 1,000 or more.
     """
 }
 
