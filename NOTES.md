@@ -1,9 +1,7 @@
 # Notes
 
 ## Open questions
-- SPEC.md gives a scrap three fates, and a bin isn't one. So a scrap is a piece of rubbish that reaches the ground. What goes in a bin is reported apart, and never comes out again.
-- A pigeon only chooses places that it remembers or where it sees a bird, so it could never find a new stall. Here it may stop for crumbs that it happens to fly over on the way to the place that it chose.
-- SPEC.md names no ending and no saved games. A game is one season, played in one sitting.
+None.
 
 ## Rules that must always hold
 1. Each piece of rubbish goes in one bin or becomes a scrap. Each scrap is swept, eaten or still lying there, and is never counted twice.
@@ -20,6 +18,7 @@
 The game's opening text and its `help`, `plan` and `stalls` commands give the fee, the wages, the rent and the stalls' hours.
 
 **The season**
+- A game is one season, played in one sitting. Nothing is saved.
 - The purse starts at £150. A day is paid for before it opens, and its pay is never below £0. A day with no sweepers and no bins is free, so the player is never stuck.
 - Three days running with 60 complaints or more end the game, even on the last day. It also ends at `quit`, or when the input ends.
 - The flock has lived for a week under the last keeper, whose rounds and bins stand until they're changed.
@@ -30,6 +29,7 @@ The game's opening text and its `help`, `plan` and `stalls` commands give the fe
 **Sweepers, bins and complaints**
 - A sweeper starts at the first stop after time off, and then takes one step a quarter of an hour, which may be diagonal. They sweep wrappers before crumbs.
 - A bin can stand on any patch. It catches 80% of the wrappers and 25% of the crumbs that would fall on or beside it, until it's full. Every bin is emptied overnight.
+- What a bin catches isn't a scrap, since a scrap is rubbish that reaches the ground. It's reported apart, and never comes out again.
 - People look at each patch once an hour, and overlook 3 points of mess. A scrap is 1 point, and a dropping is 2, or 4 at a stall or a seat. The rest is multiplied by the patch's passers-by, from 1 to 4, and every 50 of that in a day makes a complaint.
 
 **Stalls**
@@ -47,5 +47,6 @@ The game's opening text and its `help`, `plan` and `stalls` commands give the fe
 - A sweeper shoos only the birds that come down to eat on the patch being swept, and not those that are perched above it.
 - A pigeon holds 5 crumbs and digests one every two hours. The fuller it is, the more it fouls.
 - A hungry bird waits on the perch nearest to its likeliest meal. If it expects none, or keeps being let down, it roams between the perches that it has passed.
+- A pigeon may stop for crumbs that it flies over on its way to the place that it chose. That's how the flock finds a new stall.
 - It flies to a meal by a shortest way. On the way to a perch, its first step may be in any direction, so no patch is out of the flock's reach.
 - The flock has 8 to 32 birds. One joins after a day when they ate 8 crumbs each on average, and the hungriest leaves after a day of less than 4.
