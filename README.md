@@ -65,8 +65,8 @@ to be, and `watch` tells where one pigeon went and why.
   £25 for pleased guests. Warnings count the days running with 60 complaints or more. Adding up the
   wages and rent, counting the complaints and judging an occasion are only tested.
 - A trader who's still talking accepts their asking price for a free patch if you have the money,
-  and no line but `go` raises that price. That it's the lowest of the morning, and is worked out
-  afresh the next day, is only tested.
+  and no line but `go` raises that price. A counter-offer becomes the asking price. That the full
+  price is the lowest of the morning, and is worked out afresh the next day, is only tested.
 - A deal costs just what you offered, and an offer that is turned down takes nothing from the purse.
   No line but an offer or `go` changes the purse.
 - An order, offer or day that the game refuses changes nothing, and nor does looking at things or a

@@ -193,6 +193,11 @@ pub fn Game.offer(edit self, stall: Stall, to: Patch, pounds: Size) -> Reply {
     succeeds and result == :deal
   }
 
+  // A counter-offer becomes that price.
+  claim if succeeds and result is :counter(named) {
+    @open_talks(stall, to) returns pitch and @asking_price(pitch, to) == named
+  }
+
   pitch = @open_talks(stall, to)
   if pounds > @purse { fail Refusal.cannot_afford(pounds) }
 

@@ -97,6 +97,12 @@ test "a move doesn't raise a price until the next morning, even one that I never
   expect last_answer(["offer fruit A1 34", "go", "ask bakery B1"]).ends_with("offer bakery B1 22")
 }
 
+test "the least price, the counter-offer and an insult all follow from the price that stands" {
+  // It stands at £16, so her least is £13. From £22 it would be £18.
+  (pounds, reply) = each((12, "Make it £14."), (7, "Make it £14."), (6, "is insulted"))
+  expect last_answer(["offer fruit A1 34", "offer bakery B1 {pounds}"]).contains(reply)
+}
+
 test "the lowest price of the morning stands, though it came between two moves" {
   var game = Game.new(1)
   expect say(edit game, "ask bakery C3").ends_with("offer bakery C3 16")
