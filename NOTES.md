@@ -1,7 +1,7 @@
 # Notes
 
 ## Open questions
-None.
+1. How should `look` print a figure of 100 or more? No case has one. A map rounds it down to `1h`, but then an hour's scraps wouldn't balance, so `look` prints every figure in full, and widens its columns if one reaches 1,000.
 
 ## Rules that must always hold
 1. Each piece of rubbish goes in one bin or becomes a scrap. Each scrap is swept, eaten or still lying there, and is never counted twice.
@@ -13,6 +13,9 @@ None.
 7. The same seed and the same orders give the same game.
 8. Once a trader has named a price for a patch, they take it for the rest of that morning, so long as they're still talking, the patch is free and I have the money.
 9. Two games with the same seed have the same weather and equally firm traders on every day that both reach.
+10. An order for today does just what it would do without that word, for that one day. Next morning my standing orders are as if I had never given it.
+11. The sweepers walk just the route that I was last shown, if I give no order after it.
+12. What `look` says is what happened. Each hour's scraps balance, and the hours and patches add up to the evening's report.
 
 ## Other rules that a player would notice
 The game's opening text and its `help`, `plan` and `stalls` commands give the fee, the wages, the rent and the stalls' hours.
@@ -26,9 +29,24 @@ The game's opening text and its `help`, `plan` and `stalls` commands give the fe
 - Saturday is the busiest day and Sunday the quietest. Sun brings more people. Rain brings fewer, and washes off half of each patch's droppings, rounded up, but no scraps.
 - On days 6, 12, 20 and 27 an occasion pays £25 if its patch has no more mess than people overlook as it begins. It's announced three days ahead.
 
+**Today's orders**
+- Today's orders begin each morning as the standing orders. An order with `today` changes today's alone, and one without it changes both.
+- A `bin` or `unbin` is refused only if it would change nothing. So `today bin B4` and then `bin B4` keeps that bin for good.
+- `today clear` puts today's orders back to the standing ones, and prints the plan. It undoes no deal.
+- `plan` and the reply to an order show the standing orders, followed by a sweeper's whole day, or all the bins, where today's differ. Bins differ only if they're on different patches, in whatever order they were hired.
+- While any differ, the cost line has today's figures, and is followed by the standing cost even if that's the same.
+- `route` and `map` show today's orders. `go` charges for them and plays them, and the evening reports on them. If `go` is refused, they stay.
+- A mistake in an order after `today` gets its usual advice, with `today` before any example of a command. Anything else after `today`, or nothing, gets `Write it like this: today rest ada`.
+
+**Looking at a patch**
+- `look` covers the same day as `report`, and nothing that I do in the morning changes it.
+- Dropped, Eaten, Swept and Complaints count what happened there in that hour, and a sweeper's row counts the quarters of it that they spent there.
+- What's lying, the droppings and the mess are as people found them when the hour ended, so guests at 11:00 found what's under 10. Mess is in points, before any are overlooked, with the stalls where they stood that day.
+
 **Sweepers, bins and complaints**
 - A sweeper starts at the first stop after time off, and then takes one step a quarter of an hour, which may be diagonal. They sweep wrappers before crumbs.
 - A bin can stand on any patch. It catches 80% of the wrappers and 25% of the crumbs that would fall on or beside it, until it's full. Every bin is emptied overnight.
+- Of two bins that are equally near, the one that was hired first is used. Sending a bin back and hiring it again makes it the newest, if only for today.
 - What a bin catches isn't a scrap, since a scrap is rubbish that reaches the ground. It's reported apart, and never comes out again.
 - People look at each patch once an hour, and overlook 3 points of mess. A scrap is 1 point, and a dropping is 2, or 4 at a stall or a seat. The rest is multiplied by the patch's passers-by, from 1 to 4, and every 50 of that in a day makes a complaint.
 
