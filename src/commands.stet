@@ -10,6 +10,7 @@ pub type Query =
   | help
   | map
   | plan
+  | route
   | report
   | stalls
   | price(Stall, Patch)
@@ -30,6 +31,7 @@ pub table Verb | usage: Str             | purpose: Str {
   offer        | "offer bakery B1 15"   | "offer pounds for it; they may take less than they ask"
   go           | "go"                   | "open the market, and see the evening's maps"
   plan         | "plan"                 | "the standing orders"
+  route        | "route"                | "where each sweeper will be, every 15 minutes"
   report       | "report"               | "last evening's maps again"
   stalls       | "stalls"               | "who sells what, where and when"
   habits       | "habits"               | "where and when the flock expects to eat"
@@ -87,6 +89,7 @@ pub fn parse(line: Str) -> Command {
     (:watch, [name]) => :show(:diary(name))
     (:go, []) => :go
     (:plan, []) => :show(:plan)
+    (:route, []) => :show(:route)
     (:report, []) => :show(:report)
     (:map, []) => :show(:map)
     (:help, _) => :show(:help)

@@ -1,10 +1,12 @@
 // Describes the standing orders.
 import ./contract
 import ./game { Game }
-import ./hours { opening, quarters }
+import ./hours { closing, opening, quarters }
 import ./square { Patch, patch_name }
-import ./sweepers { Rota, Sweeper }
+import ./sweepers { Crew, Rota, Sweeper }
 import ./world { World }
+
+const route_cell_width = 14
 
 pub fn patch_list(patches: [Patch]) -> Text { patches.map(patch_name).join(" ") }
 
@@ -12,9 +14,9 @@ pub fn patch_list(patches: [Patch]) -> Text { patches.map(patch_name).join(" ") 
 pub fn rota(sweeper: Sweeper, rota: Rota) -> Text {
   var text = "{sweeper.title} (£{sweeper.wage} an hour;"
     + " clears {sweeper.broom} scraps and {sweeper.brush.with_noun("dropping", "droppings")} from a patch)"
-  route = rota.route()
+  places = rota.route()
   for round in rota.rounds() {
-    walked = route[(round.from - opening) * quarters..(round.until - opening) * quarters]
+    walked = places[(round.from - opening) * quarters..(round.until - opening) * quarters]
     missed = round.stops.filter(stop => not walked.has(stop))
     span = "{round.from}-{round.until}"
     text.add("\n  {span.pad_start(5)}  {patch_list(round.stops)}")
@@ -23,6 +25,26 @@ pub fn rota(sweeper: Sweeper, rota: Rota) -> Text {
 
   if rota.rounds().is_empty() { text.add("\n  off all day") }
   text
+}
+
+fn route_line(hour: Str, cell: fn(Sweeper) -> Text) -> Text {
+  cells = Sweeper.all.map(sweeper => cell(sweeper).pad_end(route_cell_width))
+  "{hour.pad_start(4)}   {cells.join("").trim_end()}"
+}
+
+// A line for each hour, with the patch that each sweeper will sweep in each quarter of it.
+pub fn route(crew: Crew) -> Text {
+  routes = crew.routes()
+  var lines: List<Text> = [route_line("Hour", sweeper => sweeper.title)]
+  for hour in opening..closing {
+    first = (hour - opening) * quarters
+    lines.push(route_line("{hour}", sweeper => {
+      places = routes[Int(sweeper)][first..first + quarters]
+      places.map(place => place.map(patch_name) else " .").join(" ")
+    }))
+  }
+
+  lines.join("\n")
 }
 
 pub fn bins(world: World) -> Text {

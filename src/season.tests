@@ -81,6 +81,7 @@ test "looking is free, and so is a mistake" (
   before = copy game
   for line in [
     "plan",
+    "route",
     "report",
     "stalls",
     "habits",
@@ -268,6 +269,27 @@ test "whatever the orders, a seed has the same weather and equally firm traders"
     expect luck_today(game) == luck_today(untouched)
     if is_last { break }
   }
+}
+
+test "the sweepers walk the route that I was shown" (seed: Int, moves: List<Move>) {
+  set_time_limit(120s)
+  var game = game_after(seed, moves)
+  (day, shown) = (game.day(), respond(edit game, "route").text)
+  _ = respond(edit game, "go")
+  if game.day() == day { return }  // The purse couldn't cover it.
+
+  var places = List<Patch>()
+  for line in shown.lines()[1..] {
+    cells = line.words().list()
+    for quarter in 0..4 {
+      for sweeper in 0..3 {
+        cell = cells[1 + 4 * sweeper + quarter]
+        if cell != "." { places.push(square.at(cell)) }
+      }
+    }
+  }
+
+  expect game.last_evening.log.sweeps == places
 }
 
 type Days = Int where 1 <= it <= 4

@@ -53,6 +53,7 @@ fn show(game: Game, query: Query) -> Text {
     :help => help()
     :map => maps.plan(game.world)
     :plan => plans.standing_orders(game)
+    :route => plans.route(game.world.crew)
     :report => reports.evening(game)
     :habits => birdwatching.habits(game.world.flock)
     :birds => birdwatching.roll_call(game.world.flock)

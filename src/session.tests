@@ -173,3 +173,22 @@ test "the help gives the very counts that a map draws with each mark" {
   expect help().contains("## means {many[0].with_commas()} or more")
   expect many[0] + many.size == 2000
 }
+
+test "the route has a line for every hour, with dots for time off" {
+  expect last_answer(["route"]) == """
+    Hour   Ada           Bram          Cleo
+       7    .  .  .  .    .  .  .  .    .  .  .  .
+       8    .  .  .  .    .  .  .  .    .  .  .  .
+       9    .  .  .  .   B2 C1 D2 D3    .  .  .  .
+      10   B1 C1 D1 D2   C4 B4 B4 B3    .  .  .  .
+      11   E2 F2 E3 E4    .  .  .  .    .  .  .  .
+      12   D4 C4 B4 B3    .  .  .  .    .  .  .  .
+      13    .  .  .  .    .  .  .  .   E4 F5 F4 F3
+      14    .  .  .  .    .  .  .  .   F2 E2 E3 E4
+      15    .  .  .  .   B4 B4 C5 D5   E4 F5 F4 F3
+      16    .  .  .  .   E5 F4 F4 E3   F2 E2 E3 E4
+      17    .  .  .  .   D3 D3 C2 C1    .  .  .  .
+      18    .  .  .  .   B2 B3 B4 B4    .  .  .  .
+    """
+  expect last_answer(["route ada"]) == "Write it like this: route"
+}

@@ -67,3 +67,8 @@ pub type Crew { rotas: [Rota; Sweeper.all.size] }
 pub fn Crew.new() -> Crew { Crew { rotas: [Rota.new(); Sweeper.all.size] } }
 
 pub fn Crew.rota(self, sweeper: Sweeper) -> edit Rota { @rotas[Int(sweeper)] }
+
+// A route for each sweeper.
+pub fn Crew.routes(self) -> List<List<Patch?>> {
+  Sweeper.all.map(sweeper => @rota(sweeper).route())
+}

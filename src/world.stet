@@ -120,7 +120,7 @@ pub fn World.run_day(edit self, conditions: Conditions, edit rng: Rng) -> DayLog
 
   var log = DayLog { flock_news: @flock.wake(edit rng) }
   spec dawn = @flock
-  routes = Sweeper.all.map(sweeper => @crew.rota(sweeper).route())
+  routes = @crew.routes()
   for hour in opening..closing {
     if conditions.occasion is some(occasion) and occasion.hour == hour {
       log.occasion = (occasion, @mess(occasion.venue.patch()))
