@@ -12,6 +12,7 @@ pub type Query =
   | plan
   | route
   | report
+  | look(Patch)
   | stalls
   | price(Stall, Patch)
   | birds
@@ -33,6 +34,7 @@ pub table Verb | usage: Str             | purpose: Str {
   plan         | "plan"                 | "the standing orders"
   route        | "route"                | "where each sweeper will be, every 15 minutes"
   report       | "report"               | "last evening's maps again"
+  look         | "look F4"              | "the same day on one patch, hour by hour"
   stalls       | "stalls"               | "who sells what, where and when"
   habits       | "habits"               | "where and when the flock expects to eat"
   birds        | "birds"                | "the pigeons by name"
@@ -91,6 +93,7 @@ pub fn parse(line: Str) -> Command {
     (:plan, []) => :show(:plan)
     (:route, []) => :show(:route)
     (:report, []) => :show(:report)
+    (:look, [place]) => :show(:look(patch(place)))
     (:map, []) => :show(:map)
     (:help, _) => :show(:help)
     (:quit, []) => :quit

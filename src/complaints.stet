@@ -18,16 +18,17 @@ fn Mess.weight(self, cause: Cause) -> Int {
   }
 }
 
+pub fn Mess.points(self) -> Int { @weight(:crumbs) + @weight(:wrappers) + @weight(:droppings) }
+
 // How far the mess goes beyond what people will overlook.
-pub fn Mess.eyesore(self) -> Int {
-  max(@weight(:crumbs) + @weight(:wrappers) + @weight(:droppings) - overlooked_mess, 0)
-}
+pub fn Mess.eyesore(self) -> Int { max(@points() - overlooked_mess, 0) }
 
 // One day's complaints. Each is filed by its place, its hour and its main cause.
 pub type Complaints {
   annoyance: [Int; patch_count],
   pub readonly by_patch: [Int; patch_count],
   pub readonly by_hour: [Int; hour_count],
+  pub readonly by_patch_and_hour: [[Int; hour_count]; patch_count],
   pub readonly by_cause: [Int; Cause.all.size],
 }
 
@@ -36,6 +37,7 @@ pub fn Complaints.new() -> Complaints {
     annoyance: [0; patch_count],
     by_patch: [0; patch_count],
     by_hour: [0; hour_count],
+    by_patch_and_hour: [[0; hour_count]; patch_count],
     by_cause: [0; Cause.all.size],
   }
 }
@@ -50,5 +52,6 @@ pub fn Complaints.look_at(edit self, patch: Patch, hour: Hour, mess: Mess) {
   cause = Cause.all.max_by(cause => mess.weight(cause)) else panic("there are causes")
   @by_patch[patch] += count
   @by_hour[hour - opening] += count
+  @by_patch_and_hour[patch][hour - opening] += count
   @by_cause[Int(cause)] += count
 }

@@ -62,6 +62,22 @@ pub fn hourly(title: Str, count: fn(Hour) -> Int) -> Text {
   line
 }
 
+// A table with a column for each hour, and a row for each title. Its figures have to add up, so
+// they aren't shortened, and the columns widen if they must.
+pub fn hourly_in_full(series: [(Text, List<Int>)]) -> Text {
+  var width = hour_cell_width
+  for (_, figures) in series {
+    for figure in figures { width = max(width, " {figure}".size) }
+  }
+
+  lines = series.map(((title, figures)) => {
+    cells = figures.map(figure => (if figure == 0 { "." } else { "{figure}" }).pad_start(width))
+    title.pad_end(label_width) + cells.join("")
+  })
+
+  lines.join("\n")
+}
+
 pub fn side_by_side(charts: [List<Text>]) -> Text {
   var lines = List<Text>()
   for index in 0..rows + 2 {
@@ -75,4 +91,10 @@ pub fn side_by_side(charts: [List<Text>]) -> Text {
 test "a chart keeps its columns, however large the counts" {
   amounts = [0, 7, 99, 100, 999, 1000, 123_456]
   expect counts("T", patch => amounts[patch % columns])[2] == " 1  .  7 99 1h 9h ## ##"
+}
+
+test "a table in full widens all of its columns for a figure of 1,000 or more" {
+  expect hourly_in_full([("A", [0, 100, 999])]) == "A                . 100 999"
+  expect hourly_in_full([("A", [0, 999]), ("B", [7, 1000])])
+    == "A                 .  999\nB                 7 1000"
 }

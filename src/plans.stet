@@ -37,9 +37,8 @@ pub fn route(crew: Crew) -> Text {
   routes = crew.routes()
   var lines: List<Text> = [route_line("Hour", sweeper => sweeper.title)]
   for hour in opening..closing {
-    first = (hour - opening) * quarters
     lines.push(route_line("{hour}", sweeper => {
-      places = routes[Int(sweeper)][first..first + quarters]
+      places = sweepers.during(routes[Int(sweeper)], hour)
       places.map(place => place.map(patch_name) else " .").join(" ")
     }))
   }

@@ -5,9 +5,10 @@ import ./complaints { Cause }
 import ./contract { Ending }
 import ./game { Game }
 import ./hours
-import ./litter
+import ./litter { Tally }
 import ./maps
-import ./square
+import ./square { Patch }
+import ./sweepers { Sweeper }
 import ./world { DayLog, World }
 
 fn complaint_account(log: DayLog) -> Text {
@@ -37,10 +38,9 @@ fn worst_patches(log: DayLog) -> Text {
   "Worst: {named.join(", ")}."
 }
 
-fn scrap_account(world: World) -> Text {
-  all = litter.total(world.ground)
-  "Scraps: {all.left_over} left over + {all.dropped} dropped"
-    + " = {all.swept} swept + {all.eaten} eaten + {all.lying()} still lying."
+fn scrap_account(tally: Tally) -> Text {
+  "Scraps: {tally.left_over} left over + {tally.dropped} dropped"
+    + " = {tally.swept} swept + {tally.eaten} eaten + {tally.lying()} still lying."
 }
 
 fn bin_account(log: DayLog) -> Text {
@@ -109,13 +109,41 @@ pub fn evening(game: Game) -> Text {
     maps.hourly("Complaints", hour => log.complaints.by_hour[hour - hours.opening]),
     "",
     complaint_account(log),
-    scrap_account(world),
+    scrap_account(litter.total(world.ground)),
     bin_account(log),
     flock_account(world, log),
   ]
   if occasion_account(log) is some(account) { lines.push(account) }
   if day > 0 { lines.push(pay_slip(game)) }
   lines.join("\n")
+}
+
+// One patch, hour by hour, on the day that the evening's report covers.
+pub fn patch_by_hour(game: Game, patch: Patch) -> Text {
+  (day, log) = (game.last_evening.day, game.last_evening.log)
+  entries = log.logbooks[patch].hours
+  clock = List.filled_by(hours.hour_count, index => hours.opening + index)
+  var series: List<(Text, List<Int>)> = [
+    ("Hour", clock),
+    ("Dropped", entries.map(entry => entry.dropped)),
+    ("Eaten", entries.map(entry => entry.eaten)),
+    ("Swept", entries.map(entry => entry.swept)),
+    ("Crumbs lying", entries.map(entry => entry.mess.crumbs)),
+    ("Wrappers lying", entries.map(entry => entry.mess.wrappers)),
+    ("Droppings", entries.map(entry => entry.mess.droppings)),
+    ("Mess", entries.map(entry => entry.mess.points())),
+    ("Complaints", log.complaints.by_patch_and_hour[patch]),
+  ]
+  for sweeper in Sweeper.all {
+    series.push(("{sweeper.title}'s visits", clock.map(hour => log.visits(sweeper, patch, hour))))
+  }
+
+  when = if day == 0 { "the last keeper's last day" } else { "day {day}" }
+  """
+    === {square.patch_name(patch)} on {when} ===
+    {maps.hourly_in_full(series)}
+    {scrap_account(game.world.ground[patch])}
+    """
 }
 
 fn notice(occasion: Occasion, today: Int) -> Text {

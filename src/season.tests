@@ -83,6 +83,7 @@ test "looking is free, and so is a mistake" (
     "plan",
     "route",
     "report",
+    "look {patch_name(patch)}",
     "stalls",
     "habits",
     "birds",
@@ -290,6 +291,108 @@ test "the sweepers walk the route that I was shown" (seed: Int, moves: List<Move
   }
 
   expect game.last_evening.log.sweeps == places
+}
+
+// The twelve figures in a row of an hourly table.
+fn row(text: Str, title: Str) -> List<Int> {
+  line = text.lines().first_where(line => line.starts_with("{title} "))
+    else panic("the table has that row")
+  line[title.size..].words()
+    .map(cell => if cell == "." { 0 } else { cell.to_int() else panic("a figure is in full") })
+}
+
+// The five figures in a count of scraps: left over, dropped, swept, eaten and still lying.
+fn scraps(text: Str) -> List<Int> {
+  line = text.lines().first_where(line => line.starts_with("Scraps:"))
+    else panic("the text counts the scraps")
+  line.words().filter_map(word => word.to_int())
+}
+
+fn looks(edit game: Game) -> List<Text> {
+  square.patches.map(patch => respond(edit game, "look {patch_name(patch)}").text)
+}
+
+// Checks what `look` prints for every patch against itself, the birds' diaries and the report.
+fn expect_true_looks(edit game: Game) {
+  (report, shown) = (respond(edit game, "report").text, looks(edit game))
+  diaries = game.world.flock.birds.flat_map(bird => bird.diary)
+  for patch, look in shown {
+    (dropped, eaten, swept) = (row(look, "Dropped"), row(look, "Eaten"), row(look, "Swept"))
+    (crumbs, wrappers) = (row(look, "Crumbs lying"), row(look, "Wrappers lying"))
+    (droppings, mess) = (row(look, "Droppings"), row(look, "Mess"))
+    complaints = row(look, "Complaints")
+    visits = Sweeper.all.map(sweeper => row(look, "{sweeper.title}'s visits"))
+    var lying = scraps(look)[0], annoyance = 0
+    for at, hour in row(look, "Hour") {
+      lying += dropped[at] - eaten[at] - swept[at]
+      expect lying == crumbs[at] + wrappers[at]
+      expect eaten[at] == diaries.sum(entry => {
+        is_here = entry.patch == patch and entry.time.hour == hour
+        if is_here and entry.outcome is :ate(bites) { bites } else { 0 }
+      })
+
+      expect swept[at] <= 12 * visits[0][at] + 4 * visits[1][at] + 5 * visits[2][at]
+      expect [2, 4].any(points => mess[at] == lying + points * droppings[at])
+      annoyance += max(mess[at] - 3, 0) * square.footfall(patch)
+      expect complaints[..at + 1].sum() == annoyance / 50
+    }
+
+    log = game.last_evening.log
+    expect scraps(look)[1..] == [dropped.sum(), swept.sum(), eaten.sum(), lying]
+    expect crumbs[11] == game.world.ground[patch].crumbs
+    expect droppings[11] == game.world.droppings.on(patch)
+    expect complaints.sum() == log.complaints.by_patch[patch]
+    expect visits.sum(counts => counts.sum()) == log.sweeps.count(place => place == patch)
+  }
+
+  for at, total in scraps(report) { expect shown.sum(look => scraps(look)[at]) == total }
+  for at, total in game.last_evening.log.complaints.by_hour {
+    expect shown.sum(look => row(look, "Complaints")[at]) == total
+  }
+}
+
+test "whatever the orders, each hour balances, and the looks add up to the report" (
+  seed: Int,
+  moves: List<Move>,
+) {
+  set_time_limit(120s)
+  var game = game_after(seed, moves)
+  expect_true_looks(edit game)
+}
+
+test "the looks still add up in a square that has been left to rot" {
+  var worst = 0
+  for seed in 1..=3 {
+    var game = Game.new(seed)
+    rest_everyone(edit game)
+    while not respond(edit game, "go").is_last {}
+    expect_true_looks(edit game)
+    for look in looks(edit game) { worst = max(worst, row(look, "Mess")[11]) }
+  }
+
+  expect worst >= 100  // A map would have shortened that.
+}
+
+test "nothing that I do in the morning changes a look" (seed: Int, moves: List<Move>) {
+  set_time_limit(120s)
+  var game = Game.new(seed)
+  before = looks(edit game)
+  for move in moves.filter(move => move != :go) { _ = respond(edit game, typed(move)) }
+  expect looks(edit game) == before
+}
+
+test "the guests at 11:00 found what a look has under 10" {
+  var game = Game.new(each(1..=3))
+  while game.day() <= 6 {
+    if game.day() == 6 { rest_everyone(edit game) }
+    _ = respond(edit game, "go")
+  }
+
+  (_, found) = game.last_evening.log.occasion else panic("the wedding is on day 6")
+  look = respond(edit game, "look C1").text
+  expect ["Crumbs lying", "Wrappers lying", "Droppings", "Mess"].map(
+    title => row(look, title)[10 - 7]
+  ) == [found.crumbs, found.wrappers, found.droppings, found.points()]
 }
 
 type Days = Int where 1 <= it <= 4

@@ -55,6 +55,7 @@ fn show(game: Game, query: Query) -> Text {
     :plan => plans.standing_orders(game)
     :route => plans.route(game.world.crew)
     :report => reports.evening(game)
+    :look(patch) => reports.patch_by_hour(game, patch)
     :habits => birdwatching.habits(game.world.flock)
     :birds => birdwatching.roll_call(game.world.flock)
     :diary(name) => {

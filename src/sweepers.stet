@@ -62,6 +62,12 @@ pub fn Rota.route(self) -> List<Patch?> {
   route
 }
 
+// The part of a route that's walked in this hour.
+pub fn during(route: [Patch?], hour: Hour) -> [Patch?] {
+  first = (hour - opening) * quarters
+  route[first..first + quarters]
+}
+
 pub type Crew { rotas: [Rota; Sweeper.all.size] }
 
 pub fn Crew.new() -> Crew { Crew { rotas: [Rota.new(); Sweeper.all.size] } }

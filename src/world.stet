@@ -1,4 +1,5 @@
 // Everything that's in the square, and how a day passes there.
+import arrays
 import random { Rng }
 import ./bins { Bin, Bins }
 import ./calendar { Conditions, Occasion }
@@ -7,7 +8,8 @@ import ./droppings { Droppings }
 import ./flock { Flock, News }
 import ./hours { Hour, Time, closing, opening, quarters }
 import ./litter { Ground }
-import ./square { Patch }
+import ./logbook { Logbook }
+import ./square { Patch, patch_count }
 import ./stalls { Market }
 import ./sweepers { Crew, Sweeper }
 
@@ -25,8 +27,15 @@ pub data DayLog {
   flock_news: News? = none,
   complaints: Complaints = Complaints.new(),
   bins: List<Bin> = [],
-  sweeps: List<Patch> = [],            // a patch for each time that one was swept
-  occasion: (Occasion, Mess)? = none,  // with what the guests found
+  sweeps: List<Patch> = [],                          // a patch for each time that one was swept
+  occasion: (Occasion, Mess)? = none,                // with what the guests found
+  routes: List<List<Patch?>> = Crew.new().routes(),  // that the sweepers walked
+  logbooks: [Logbook; patch_count] = [Logbook.new(0); patch_count],
+}
+
+// How many quarters of this hour the sweeper spent on the patch.
+pub fn DayLog.visits(self, sweeper: Sweeper, patch: Patch, hour: Hour) -> Int {
+  sweepers.during(@routes[Int(sweeper)], hour).count(place => place == patch)
 }
 
 pub fn DayLog.has_pleased_guests(self) -> Bool {
@@ -90,6 +99,20 @@ pub fn World.mess(self, patch: Patch) -> Mess {
   }
 }
 
+// People look at every patch, and its logbook gets just what they found.
+fn World.end_hour(
+  self,
+  hour: Hour,
+  edit complaints: Complaints,
+  edit logbooks: [Logbook; patch_count],
+) {
+  for patch in 0..patch_count {
+    mess = @mess(patch)
+    complaints.look_at(patch, hour, mess)
+    logbooks[patch].end_hour(@ground[patch], mess)
+  }
+}
+
 // Whether each patch's account opened with just the scraps that were lying there the night before,
 // what it counts as eaten is in the birds' diaries, and what it counts as swept met a broom.
 pub spec fn World.has_true_accounts(self, last_night: World, log: DayLog) -> Bool {
@@ -118,9 +141,13 @@ pub fn World.run_day(edit self, conditions: Conditions, edit rng: Rng) -> DayLog
   @bins.next_day()
   if conditions.weather == :rain { @droppings.wash() }
 
-  var log = DayLog { flock_news: @flock.wake(edit rng) }
+  var log = DayLog {
+    flock_news: @flock.wake(edit rng),
+    routes: @crew.routes(),
+    logbooks: arrays.map(@ground, tally => Logbook.new(tally.left_over)),
+  }
+
   spec dawn = @flock
-  routes = @crew.routes()
   for hour in opening..closing {
     if conditions.occasion is some(occasion) and occasion.hour == hour {
       log.occasion = (occasion, @mess(occasion.venue.patch()))
@@ -135,12 +162,12 @@ pub fn World.run_day(edit self, conditions: Conditions, edit rng: Rng) -> DayLog
 
       time = Time { hour, quarter }
       @drop_rubbish(hour, conditions.crowd(), edit rng)
-      brooms = @sweep(routes, time)
+      brooms = @sweep(log.routes, time)
       @flock.act(time, brooms, edit @ground, edit @droppings, edit rng)
       log.sweeps.extend(brooms)
     }
 
-    for patch in square.patches { log.complaints.look_at(patch, hour, @mess(patch)) }
+    @end_hour(hour, edit log.complaints, edit log.logbooks)
   }
 
   log.bins = @bins.all
