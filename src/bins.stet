@@ -12,15 +12,6 @@ pub type Bins { pub readonly all: List<Bin> }
 
 pub fn Bins.new() -> Bins { Bins { all: [] } }
 
-pub fn Bins.has(self, patch: Patch) -> Bool { @all.any(bin => bin.patch == patch) }
-
-// A patch holds one bin, so this does nothing if there's one there already.
-pub fn Bins.place(edit self, patch: Patch) {
-  if not @has(patch) { @all.push(Bin { patch }) }
-}
-
-pub fn Bins.remove(edit self, patch: Patch) { @all.retain(bin => bin.patch != patch) }
-
 // Most people will take a step to bin a wrapper, but crumbs tend just to fall.
 table chance_of_binning(scrap: Scrap) -> F64 {
   :wrapper => 0.8
@@ -55,9 +46,9 @@ pub fn Bins.empty_at(edit self, patch: Patch) {
   }
 }
 
-// The town's dustcart empties every bin overnight.
-pub fn Bins.next_day(edit self) {
+// The town's dustcart empties every bin overnight, and leaves one on each of these patches.
+pub fn Bins.next_day(edit self, places: [Patch]) {
   claim @caught_today() == 0
 
-  for edit bin in @all { bin = Bin { patch: bin.patch } }
+  @all = places.map(patch => Bin { patch })
 }

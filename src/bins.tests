@@ -28,7 +28,7 @@ test "a full bin takes nothing until it's emptied" {
   bins.empty_at(at("B2"))
   expect bins.throw(99, :wrapper, "B2") == capacity
   expect bins.all[0].caught_today == 2 * capacity
-  bins.next_day()
+  bins.next_day([at("B2")])
   expect bins == bins_at("B2")
 }
 

@@ -1,6 +1,6 @@
 // Turns a line that the player typed into a command.
-import ./game { Order }
 import ./hours { Span, closing, opening }
+import ./orders { Order }
 import ./square { Patch }
 import ./stalls { Stall }
 import ./sweepers { Sweeper }

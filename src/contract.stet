@@ -1,6 +1,6 @@
 // The keeper's contract with the town: what it pays, what things cost and how the job ends.
+import ./orders { Orders }
 import ./sweepers { Sweeper }
-import ./world { World }
 
 pub const season_days = 28
 pub const first_purse = 150
@@ -14,14 +14,14 @@ pub const warnings_for_dismissal = 3
 
 pub type Ending = dismissed | season_over
 
-pub fn wages(world: World) -> Int {
-  Sweeper.all.sum(sweeper => sweeper.wage * world.crew.rota(sweeper).hours_worked())
+pub fn wages(orders: Orders) -> Int {
+  Sweeper.all.sum(sweeper => sweeper.wage * orders.crew.rota(sweeper).hours_worked())
 }
 
-pub fn rent(world: World) -> Int { bin_rent * world.bins.all.size }
+pub fn rent(orders: Orders) -> Int { bin_rent * orders.bins.size }
 
-// What the standing orders cost, which has to be paid before the market opens.
-pub fn daily_cost(world: World) -> Int { wages(world) + rent(world) }
+// What a day of these orders costs, which has to be paid before the market opens.
+pub fn daily_cost(orders: Orders) -> Int { wages(orders) + rent(orders) }
 
 // The town docks a pound for each complaint.
 pub fn pay(complaints: Size) -> Int {

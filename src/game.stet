@@ -5,6 +5,7 @@ import ./contract { Ending }
 import ./haggling { Reply, Talks }
 import ./hours { Hour, Span }
 import ./luck { Luck }
+import ./orders { Order, Orders }
 import ./square { Patch }
 import ./stalls { Market, Pitch, Stall }
 import ./sweepers { Sweeper }
@@ -22,12 +23,6 @@ const inherited_rounds: List<(Sweeper, Hour, Int, Text)> = [
 
 const inherited_bins = "E2 C3"
 
-pub type Order =
-  | round(Sweeper, Span, List<Patch>)
-  | rest(Sweeper, Span)
-  | place_bin(Patch)
-  | remove_bin(Patch)
-
 pub type Refusal =
   | has_bin(Patch)
   | has_no_bin(Patch)
@@ -41,6 +36,7 @@ pub data Evening { day: Int, log: DayLog, cost: Int, pay: Int }
 pub type Game {
   pub readonly seed: Int,
   pub readonly world: World,
+  pub readonly standing: Orders,
   talks: List<Talks>,                  // for each stall
   earlier_markets: List<Market> = [],  // how the stalls stood before each of this morning's moves
   pub readonly last_evening: Evening,
@@ -71,15 +67,26 @@ pub type Game {
 
 pub fn Game.new(seed: Int) -> Game uses nothing {
   var rng = random.stream(seed, 0), world = World.new(edit rng), log = DayLog {}
+  var standing = Orders.new()
   for (sweeper, from, until, stops) in inherited_rounds {
-    world.crew.rota(sweeper).assign(Span { from, until }, stops.words().map(square.at))
+    standing.add(:round(sweeper, Span { from, until }, stops.words().map(square.at)))
   }
 
-  for place in inherited_bins.words() { world.bins.place(square.at(place)) }
-  for _ in 0..days_of_history { log = world.run_day(calendar.ordinary_day, edit rng) }
+  for place in inherited_bins.words() { standing.add(:place_bin(square.at(place))) }
+  for _ in 0..days_of_history {
+    log = world.run_day(standing, calendar.ordinary_day, edit rng)
+  }
+
   Luck { firmness, conditions } = luck.draw(1, edit rng)
   talks = firmness.map(Talks.new)
-  Game { seed, world, talks, conditions, last_evening: Evening { day: 0, log, cost: 0, pay: 0 } }
+  Game {
+    seed,
+    world,
+    standing,
+    talks,
+    conditions,
+    last_evening: Evening { day: 0, log, cost: 0, pay: 0 },
+  }
 }
 
 // The day that's being planned.
@@ -142,12 +149,9 @@ pub fn Game.obey(edit self, order: Order) {
   claim @is_undisturbed_since(old self) and @purse == old @purse
 
   match order {
-    :round(sweeper, span, stops) => @world.crew.rota(sweeper).assign(span, stops)
-    :rest(sweeper, span) => @world.crew.rota(sweeper).assign(span, [])
-    :place_bin(patch) if @world.bins.has(patch) => fail Refusal.has_bin(patch)
-    :place_bin(patch) => @world.bins.place(patch)
-    :remove_bin(patch) if not @world.bins.has(patch) => fail Refusal.has_no_bin(patch)
-    :remove_bin(patch) => @world.bins.remove(patch)
+    :place_bin(patch) if @standing.bins.has(patch) => fail Refusal.has_bin(patch)
+    :remove_bin(patch) if not @standing.bins.has(patch) => fail Refusal.has_no_bin(patch)
+    else => @standing.add(order)
   }
 }
 
@@ -213,17 +217,17 @@ pub fn Game.offer(edit self, stall: Stall, to: Patch, pounds: Size) -> Reply {
 
 pub fn Game.play_day(edit self) {
   // A day is refused just when its orders can't be paid for, and otherwise costs what was quoted.
-  claim fails == (contract.daily_cost(old @world) > old @purse)
+  claim fails == (contract.daily_cost(old @standing) > old @purse)
   claim if fails { identical(self, old self) }
   claim if succeeds {
-    @purse == old @purse - contract.daily_cost(old @world) + @last_evening.pay
+    @purse == old @purse - contract.daily_cost(old @standing) + @last_evening.pay
   }
 
   // The pay slip has that cost, and the pay that the town promised.
   claim if succeeds {
     log = @last_evening.log
     bonus = if log.has_pleased_guests() { 25 } else { 0 }
-    @last_evening.cost == contract.daily_cost(old @world)
+    @last_evening.cost == contract.daily_cost(old @standing)
       and @last_evening.pay == max(80 - log.complaints.total(), 0) + bonus
   }
 
@@ -236,12 +240,12 @@ pub fn Game.play_day(edit self) {
     @is_a_day_after(old self) and @world.rubbish_counted() == world.thrown_away()
   }
 
-  cost = contract.daily_cost(@world)
+  cost = contract.daily_cost(@standing)
   if cost > @purse { fail Refusal.cannot_afford(cost) }
 
   day = @day()
   var rng = random.stream(@seed, day)
-  log = @world.run_day(@conditions, edit rng)
+  log = @world.run_day(@standing, @conditions, edit rng)
   bonus = if log.has_pleased_guests() { contract.occasion_bonus } else { 0 }
   pay = contract.pay(log.complaints.total()) + bonus
   @purse += pay - cost

@@ -31,15 +31,15 @@ fn plan_cell(world: World, patch: Patch) -> Text {
   "{perch}{landmark.name}"
 }
 
-fn bin_mark(world: World, patch: Patch) -> Str {
-  if world.bins.has(patch) { "*" } else { " " }
+fn bin_mark(bins: [Patch], patch: Patch) -> Str {
+  if bins.has(patch) { "*" } else { " " }
 }
 
-pub fn plan(world: World) -> Text {
+pub fn plan(world: World, bins: [Patch]) -> Text {
   legend = "  STALLS are in capitals, ^ is a perch and * a bin. More dots, more passers-by."
-  (
-    grid(plan_cell_width, patch => plan_cell(world, patch) + bin_mark(world, patch)) + [legend]
-  ).join("\n")
+  (grid(plan_cell_width, patch => plan_cell(world, patch) + bin_mark(bins, patch)) + [legend]).join(
+    "\n"
+  )
 }
 
 // A cell has room for two characters, so 300 to 399 is shown as "3h", and 1,000 or more as "##".

@@ -2,9 +2,9 @@
 import ./contract
 import ./game { Game }
 import ./hours { closing, opening, quarters }
+import ./orders { Orders }
 import ./square { Patch, patch_name }
 import ./sweepers { Crew, Rota, Sweeper }
-import ./world { World }
 
 const route_cell_width = 14
 
@@ -46,17 +46,17 @@ pub fn route(crew: Crew) -> Text {
   lines.join("\n")
 }
 
-pub fn bins(world: World) -> Text {
-  places = world.bins.all.map(bin => bin.patch).sorted()
+pub fn bins(orders: Orders) -> Text {
+  places = orders.bins.sorted()
   if places.is_empty() { "Bins: none" } else { "Bins: {patch_list(places)}" }
 }
 
 pub fn cost(game: Game) -> Text {
-  "A day costs £{contract.daily_cost(game.world)}: £{contract.wages(game.world)} in wages"
-    + " and £{contract.rent(game.world)} for bins. You have £{game.purse}."
+  "A day costs £{contract.daily_cost(game.standing)}: £{contract.wages(game.standing)} in wages"
+    + " and £{contract.rent(game.standing)} for bins. You have £{game.purse}."
 }
 
 pub fn standing_orders(game: Game) -> Text {
-  rotas = Sweeper.all.map(sweeper => rota(sweeper, game.world.crew.rota(sweeper)))
-  (rotas + [bins(game.world), cost(game)]).join("\n")
+  rotas = Sweeper.all.map(sweeper => rota(sweeper, game.standing.crew.rota(sweeper)))
+  (rotas + [bins(game.standing), cost(game)]).join("\n")
 }

@@ -4,6 +4,7 @@ import ./calendar
 import ./game { Game }
 import ./hours { Hour }
 import ./mind { Choice }
+import ./orders { Orders }
 import ./session { respond }
 import ./square { Patch, patch_name }
 import ./stalls { Stall }
@@ -412,7 +413,7 @@ fn could_pass(patch: Patch, from: Patch, choice: Choice, end: Patch) -> Bool {
 test "a bird only comes down where it chose to, or on its way there" (seed: Int, days: Days) {
   var rng = random.new(seed), world = World.new(edit rng)
   for _ in 0..days {
-    _ = world.run_day(calendar.ordinary_day, edit rng)
+    _ = world.run_day(Orders.new(), calendar.ordinary_day, edit rng)
     for bird in world.flock.birds {
       stops = [bird.mind.perches[0]] + bird.diary.map(entry => entry.patch)
       for leg, entry in bird.diary {
@@ -428,7 +429,7 @@ test "a bird only learns of a perch by flying over it, and forgets none" (seed: 
   var rng = random.new(seed), world = World.new(edit rng)
   for _ in 0..days {
     before = copy world.flock
-    _ = world.run_day(calendar.ordinary_day, edit rng)
+    _ = world.run_day(Orders.new(), calendar.ordinary_day, edit rng)
     for bird in world.flock.birds {
       perches = bird.mind.perches
       knew = before.named(bird.name)?.mind.perches else perches[..2]  // A newcomer knows two.

@@ -4,9 +4,10 @@ import ./birdwatching
 import ./commands { Query, Verb }
 import ./contract
 import ./dialogue
-import ./game { Game, Order, Refusal }
+import ./game { Game, Refusal }
 import ./hours
 import ./maps
+import ./orders { Order }
 import ./plans
 import ./reports
 import ./square { Patch, patch_name }
@@ -25,7 +26,7 @@ pub fn welcome(game: Game) -> Text uses nothing {
     Pigeons eat crumbs for nothing, but they remember where and when they ate, and
     they foul whatever is beneath their perches. Sweepers shoo them off.
 
-    {maps.plan(game.world)}
+    {maps.plan(game.world, game.standing.bins)}
 
     The last keeper's orders stand until you change them:
     {plans.standing_orders(game)}
@@ -51,9 +52,9 @@ fn help() -> Text {
 fn show(game: Game, query: Query) -> Text {
   match query {
     :help => help()
-    :map => maps.plan(game.world)
+    :map => maps.plan(game.world, game.standing.bins)
     :plan => plans.standing_orders(game)
-    :route => plans.route(game.world.crew)
+    :route => plans.route(game.standing.crew)
     :report => reports.evening(game)
     :look(patch) => reports.patch_by_hour(game, patch)
     :habits => birdwatching.habits(game.world.flock)
@@ -85,8 +86,9 @@ fn explain(game: Game, refusal: Refusal) -> Text {
 fn give(edit game: Game, order: Order) -> Text {
   game.obey(order) catch refusal { return explain(game, refusal) }
   change = match order {
-    :round(sweeper, _, _) | :rest(sweeper, _) => plans.rota(sweeper, game.world.crew.rota(sweeper))
-    :place_bin(_) | :remove_bin(_) => plans.bins(game.world)
+    :round(sweeper, _, _) | :rest(sweeper, _) =>
+      plans.rota(sweeper, game.standing.crew.rota(sweeper))
+    :place_bin(_) | :remove_bin(_) => plans.bins(game.standing)
   }
 
   "{change}\n{plans.cost(game)}"

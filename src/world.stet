@@ -9,6 +9,7 @@ import ./flock { Flock, News }
 import ./hours { Hour, Time, closing, opening, quarters }
 import ./litter { Ground }
 import ./logbook { Logbook }
+import ./orders { Orders }
 import ./square { Patch, patch_count }
 import ./stalls { Market }
 import ./sweepers { Crew, Sweeper }
@@ -18,7 +19,6 @@ pub data World {
   ground: Ground = litter.clean_ground(),
   droppings: Droppings = Droppings.new(),
   market: Market = Market.new(),
-  crew: Crew = Crew.new(),
   bins: Bins = Bins.new(),
 }
 
@@ -123,7 +123,7 @@ pub spec fn World.has_true_accounts(self, last_night: World, log: DayLog) -> Boo
   }
 }
 
-pub fn World.run_day(edit self, conditions: Conditions, edit rng: Rng) -> DayLog {
+pub fn World.run_day(edit self, orders: Orders, conditions: Conditions, edit rng: Rng) -> DayLog {
   claim @has_true_accounts(old self, result)
 
   // The evening's accounts have each piece that was thrown away just once.
@@ -138,12 +138,12 @@ pub fn World.run_day(edit self, conditions: Conditions, edit rng: Rng) -> DayLog
   claim @flock.has_learned_only_by_eating(old @flock)
 
   for edit tally in @ground { tally = tally.next_day() }
-  @bins.next_day()
+  @bins.next_day(orders.bins)
   if conditions.weather == :rain { @droppings.wash() }
 
   var log = DayLog {
     flock_news: @flock.wake(edit rng),
-    routes: @crew.routes(),
+    routes: orders.crew.routes(),
     logbooks: arrays.map(@ground, tally => Logbook.new(tally.left_over)),
   }
 
