@@ -19,7 +19,14 @@ pub type Query =
   | habits
   | diary(name: Text)
 
-pub type Command = give(Order) | offer(Stall, Patch, pounds: Size) | show(Query) | go | quit
+pub type Command =
+  | give(Order)
+  | give_for_today(Order)
+  | clear_today
+  | offer(Stall, Patch, pounds: Size)
+  | show(Query)
+  | go
+  | quit
 
 pub data Mistake { advice: Text }
 
@@ -28,6 +35,7 @@ pub table Verb | usage: Str             | purpose: Str {
   rest         | "rest ada [9-12]"      | "give a sweeper these hours off, or the whole day"
   bin          | "bin E2"               | "hire a bin, which serves its patch and those beside it"
   unbin        | "unbin E2"             | "send a bin back"
+  today        | "today rest ada"       | "give any of those four orders for today only"
   ask          | "ask bakery B1"        | "hear what a trader would want for moving there"
   offer        | "offer bakery B1 15"   | "offer pounds for it; they may take less than they ask"
   go           | "go"                   | "open the market, and see the evening's maps"
@@ -71,18 +79,31 @@ fn span(word: Str) -> Span {
   }
 }
 
+fn miswritten(example: Str) -> Mistake { Mistake { advice: "Write it like this: {example}" } }
+
+fn order(verb: Verb, details: [Str], example: Str) -> Order {
+  match (verb, details) {
+    (:round, [who, when, _, ..]) =>
+      :round(sweeper(who), span(when), details[2..].map(word => patch(word)))
+    (:rest, [who]) => :rest(sweeper(who), Span { from: opening, until: closing })
+    (:rest, [who, when]) => :rest(sweeper(who), span(when))
+    (:bin, [place]) => :place_bin(patch(place))
+    (:unbin, [place]) => :remove_bin(patch(place))
+    else => fail miswritten(example)
+  }
+}
+
 pub fn parse(line: Str) -> Command {
   lowered = line.lower_ascii()
   words = lowered.words().list()
   verb = Verb.from_name(words.first() else "")
     else fail Mistake { advice: "That isn't a command. Type help to list them." }
   match (verb, words[1..]) {
-    (:round, [who, when, _, ..]) =>
-      :give(:round(sweeper(who), span(when), words[3..].map(word => patch(word))))
-    (:rest, [who]) => :give(:rest(sweeper(who), Span { from: opening, until: closing }))
-    (:rest, [who, when]) => :give(:rest(sweeper(who), span(when)))
-    (:bin, [place]) => :give(:place_bin(patch(place)))
-    (:unbin, [place]) => :give(:remove_bin(patch(place)))
+    (:round | :rest | :bin | :unbin, details) => :give(order(verb, details, verb.usage))
+    (:today, ["clear"]) => :clear_today
+    (:today, [word, ..])
+      if Verb.from_name(word) is some(inner) and inner is :round | :rest | :bin | :unbin =>
+        :give_for_today(order(inner, words[2..], "today {inner.usage}"))
     (:ask, [what, place]) => :show(:price(stall(what), patch(place)))
     (:offer, [what, place, amount]) => :offer(stall(what), patch(place), pounds(amount))
     (:stalls, []) => :show(:stalls)
@@ -97,6 +118,6 @@ pub fn parse(line: Str) -> Command {
     (:map, []) => :show(:map)
     (:help, _) => :show(:help)
     (:quit, []) => :quit
-    else => fail Mistake { advice: "Write it like this: {verb.usage}" }
+    else => fail miswritten(verb.usage)
   }
 }

@@ -31,3 +31,28 @@ test "an offer is a whole number of pounds" {
   amount = each("-1", "1.5", "ten", "£", "9223372036854775807", "99999999999999999999")
   expect advice("offer fruit a1 {amount}").starts_with("Offer a whole number")
 }
+
+test "today goes before any of the four orders" {
+  line = each("round ada 9-12 B4 C2", "rest bram", "rest cleo 9-12", "bin A1", "unbin G5")
+  :give(given) = parse(line) else panic("that's an order")
+  expect parse("Today {line}") == :give_for_today(given)
+}
+
+test "a mistake in an order for today gets its usual advice, with today before any example" {
+  expect advice("today bin") == "Write it like this: today bin E2"
+  expect advice("today unbin A1 A2") == "Write it like this: today unbin E2"
+  expect advice("today rest") == "Write it like this: today rest ada [9-12]"
+  expect advice("today round ada 9-12") == "Write it like this: today round ada 9-12 B4 C2"
+  expect advice("today bin H1") == "Patches run from A1 to G5."
+  expect advice("today rest bob") == "The sweepers are Ada, Bram and Cleo."
+  expect advice("today rest ada 6-9") == advice("rest ada 6-9")
+}
+
+test "today goes before nothing else but clear" {
+  expect parse("today CLEAR") == :clear_today
+  expect advice("clear") == "That isn't a command. Type help to list them."
+
+  rest =
+    each("", "go", "offer bakery B1 16", "look H1", "help", "sweep", "clear ada", "today rest ada")
+  expect advice("today {rest}") == "Write it like this: today rest ada"
+}

@@ -37,6 +37,8 @@ pub type Game {
   pub readonly seed: Int,
   pub readonly world: World,
   pub readonly standing: Orders,
+  // all of today's orders, once one has been given for today only
+  pub readonly for_today: Orders? = none,
   talks: List<Talks>,                  // for each stall
   earlier_markets: List<Market> = [],  // how the stalls stood before each of this morning's moves
   pub readonly last_evening: Evening,
@@ -143,17 +145,48 @@ pub spec fn Game.is_a_day_after(self, before: Game) -> Bool {
     and @world.flock.has_learned_only_by_eating(before.world.flock)
 }
 
+// The orders that `go` will charge for and play.
+pub fn Game.todays_orders(self) -> read Orders { @for_today else @standing }
+
+pub fn Game.is_today_different(self) -> Bool {
+  @for_today is some(today) and not (today.crew == @standing.crew and today.has_bins_of(@standing))
+}
+
+// Why this order would change none of these, if it's about a bin.
+fn objection(given: Orders, order: Order) -> Refusal? {
+  match order {
+    :place_bin(patch) if given.bins.has(patch) => :has_bin(patch)
+    :remove_bin(patch) if not given.bins.has(patch) => :has_no_bin(patch)
+    else => none
+  }
+}
+
+// Changes both the standing orders and today's.
 pub fn Game.obey(edit self, order: Order) {
   // An order that's refused changes nothing.
   claim if fails { identical(self, old self) }
   claim @is_undisturbed_since(old self) and @purse == old @purse
 
-  match order {
-    :place_bin(patch) if @standing.bins.has(patch) => fail Refusal.has_bin(patch)
-    :remove_bin(patch) if not @standing.bins.has(patch) => fail Refusal.has_no_bin(patch)
-    else => @standing.add(order)
+  if objection(@standing, order) is some(refusal)
+      and objection(@todays_orders(), order) is not none {
+    fail refusal
   }
+
+  @standing.add(order)
+  if edit @for_today is some(today) { today.add(order) }
 }
+
+pub fn Game.obey_for_today(edit self, order: Order) {
+  claim if fails { identical(self, old self) }
+
+  if objection(@todays_orders(), order) is some(refusal) { fail refusal }
+
+  var today = @for_today.take() else @standing
+  today.add(order)
+  @for_today = today
+}
+
+pub fn Game.clear_today(edit self) { @for_today = none }
 
 pub fn Game.talks_with(self, stall: Stall) -> read Talks { @talks[Int(stall)] }
 
@@ -217,17 +250,17 @@ pub fn Game.offer(edit self, stall: Stall, to: Patch, pounds: Size) -> Reply {
 
 pub fn Game.play_day(edit self) {
   // A day is refused just when its orders can't be paid for, and otherwise costs what was quoted.
-  claim fails == (contract.daily_cost(old @standing) > old @purse)
+  claim fails == (contract.daily_cost((old self).todays_orders()) > old @purse)
   claim if fails { identical(self, old self) }
   claim if succeeds {
-    @purse == old @purse - contract.daily_cost(old @standing) + @last_evening.pay
+    @purse == old @purse - contract.daily_cost((old self).todays_orders()) + @last_evening.pay
   }
 
   // The pay slip has that cost, and the pay that the town promised.
   claim if succeeds {
     log = @last_evening.log
     bonus = if log.has_pleased_guests() { 25 } else { 0 }
-    @last_evening.cost == contract.daily_cost(old @standing)
+    @last_evening.cost == contract.daily_cost((old self).todays_orders())
       and @last_evening.pay == max(80 - log.complaints.total(), 0) + bonus
   }
 
@@ -240,12 +273,12 @@ pub fn Game.play_day(edit self) {
     @is_a_day_after(old self) and @world.rubbish_counted() == world.thrown_away()
   }
 
-  cost = contract.daily_cost(@standing)
+  cost = contract.daily_cost(@todays_orders())
   if cost > @purse { fail Refusal.cannot_afford(cost) }
 
   day = @day()
   var rng = random.stream(@seed, day)
-  log = @world.run_day(@standing, @conditions, edit rng)
+  log = @world.run_day(@for_today else @standing, @conditions, edit rng)
   bonus = if log.has_pleased_guests() { contract.occasion_bonus } else { 0 }
   pay = contract.pay(log.complaints.total()) + bonus
   @purse += pay - cost
@@ -256,5 +289,6 @@ pub fn Game.play_day(edit self) {
   @conditions = tomorrow.conditions
   @world.market.admit_new_stalls(day + 1)
   @earlier_markets.clear()
+  @for_today = none
   for index, edit talks in @talks { talks.next_day(tomorrow.firmness[index]) }
 }

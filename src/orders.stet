@@ -25,3 +25,6 @@ pub fn Orders.add(edit self, order: Order) {
     :remove_bin(patch) => @bins.retain(bin => bin != patch)
   }
 }
+
+// Whether both have bins on the same patches, whichever was hired first.
+pub fn Orders.has_bins_of(self, other: Orders) -> Bool { @bins.sorted() == other.bins.sorted() }

@@ -1,4 +1,4 @@
-// Describes the standing orders.
+// Describes the standing orders, and today's.
 import ./contract
 import ./game { Game }
 import ./hours { closing, opening, quarters }
@@ -11,9 +11,8 @@ const route_cell_width = 14
 pub fn patch_list(patches: [Patch]) -> Text { patches.map(patch_name).join(" ") }
 
 // Lists each round, and points out any stop that there's no time to reach.
-pub fn rota(sweeper: Sweeper, rota: Rota) -> Text {
-  var text = "{sweeper.title} (£{sweeper.wage} an hour;"
-    + " clears {sweeper.broom} scraps and {sweeper.brush.with_noun("dropping", "droppings")} from a patch)"
+fn rounds(rota: Rota) -> Text {
+  var text = ""
   places = rota.route()
   for round in rota.rounds() {
     walked = places[(round.from - opening) * quarters..(round.until - opening) * quarters]
@@ -24,6 +23,18 @@ pub fn rota(sweeper: Sweeper, rota: Rota) -> Text {
   }
 
   if rota.rounds().is_empty() { text.add("\n  off all day") }
+  text
+}
+
+pub fn rota(game: Game, sweeper: Sweeper) -> Text {
+  standing = game.standing.crew.rota(sweeper)
+  var text = "{sweeper.title} (£{sweeper.wage} an hour;"
+    + " clears {sweeper.broom} scraps and {sweeper.brush.with_noun("dropping", "droppings")} from a patch)"
+    + rounds(standing)
+  if game.for_today is some(today) and today.crew.rota(sweeper) != standing {
+    text.add("\n{sweeper.title}, today only:{rounds(today.crew.rota(sweeper))}")
+  }
+
   text
 }
 
@@ -46,17 +57,28 @@ pub fn route(crew: Crew) -> Text {
   lines.join("\n")
 }
 
-pub fn bins(orders: Orders) -> Text {
-  places = orders.bins.sorted()
-  if places.is_empty() { "Bins: none" } else { "Bins: {patch_list(places)}" }
+fn bin_list(given: Orders) -> Text {
+  if given.bins.is_empty() { "none" } else { patch_list(given.bins.sorted()) }
+}
+
+pub fn bins(game: Game) -> Text {
+  var text = "Bins: {bin_list(game.standing)}"
+  if game.for_today is some(today) and not today.has_bins_of(game.standing) {
+    text.add("\nBins, today only: {bin_list(today)}")
+  }
+
+  text
 }
 
 pub fn cost(game: Game) -> Text {
-  "A day costs £{contract.daily_cost(game.standing)}: £{contract.wages(game.standing)} in wages"
-    + " and £{contract.rent(game.standing)} for bins. You have £{game.purse}."
+  today = game.todays_orders()
+  figures = "£{contract.daily_cost(today)}: £{contract.wages(today)} in wages"
+    + " and £{contract.rent(today)} for bins. You have £{game.purse}."
+  if not game.is_today_different() { return "A day costs {figures}" }
+  "Today costs {figures}\nOther days cost £{contract.daily_cost(game.standing)}."
 }
 
-pub fn standing_orders(game: Game) -> Text {
-  rotas = Sweeper.all.map(sweeper => rota(sweeper, game.standing.crew.rota(sweeper)))
-  (rotas + [bins(game.standing), cost(game)]).join("\n")
+pub fn all_orders(game: Game) -> Text {
+  rotas = Sweeper.all.map(sweeper => rota(game, sweeper))
+  (rotas + [bins(game), cost(game)]).join("\n")
 }

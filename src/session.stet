@@ -26,10 +26,10 @@ pub fn welcome(game: Game) -> Text uses nothing {
     Pigeons eat crumbs for nothing, but they remember where and when they ate, and
     they foul whatever is beneath their perches. Sweepers shoo them off.
 
-    {maps.plan(game.world, game.standing.bins)}
+    {maps.plan(game.world, game.todays_orders().bins)}
 
     The last keeper's orders stand until you change them:
-    {plans.standing_orders(game)}
+    {plans.all_orders(game)}
 
     Type report for last night's maps, help for the commands, or go to begin.
 
@@ -37,10 +37,19 @@ pub fn welcome(game: Game) -> Text uses nothing {
     """
 }
 
+fn help_line(usage: Str, purpose: Str) -> Text { "  {usage.pad_end(22)}{purpose}" }
+
 fn help() -> Text {
-  verbs = Verb.all.map(verb => "  {verb.usage.pad_end(22)}{verb.purpose}").join("\n")
+  var lines = List<Text>()
+  for verb in Verb.all {
+    lines.push(help_line(verb.usage, verb.purpose))
+    if verb == :today {
+      lines.push(help_line("today clear", "go back to the standing orders"))
+    }
+  }
+
   """
-    {verbs}
+    {lines.join("\n")}
 
     The market is open from {hours.opening} to {hours.closing}. A round replaces that sweeper's orders for
     those hours only. Sweepers clean each patch that they cross, and empty its bin.
@@ -52,9 +61,9 @@ fn help() -> Text {
 fn show(game: Game, query: Query) -> Text {
   match query {
     :help => help()
-    :map => maps.plan(game.world, game.standing.bins)
-    :plan => plans.standing_orders(game)
-    :route => plans.route(game.standing.crew)
+    :map => maps.plan(game.world, game.todays_orders().bins)
+    :plan => plans.all_orders(game)
+    :route => plans.route(game.todays_orders().crew)
     :report => reports.evening(game)
     :look(patch) => reports.patch_by_hour(game, patch)
     :habits => birdwatching.habits(game.world.flock)
@@ -83,15 +92,23 @@ fn explain(game: Game, refusal: Refusal) -> Text {
   }
 }
 
-fn give(edit game: Game, order: Order) -> Text {
-  game.obey(order) catch refusal { return explain(game, refusal) }
+fn confirm(game: Game, order: Order) -> Text {
   change = match order {
-    :round(sweeper, _, _) | :rest(sweeper, _) =>
-      plans.rota(sweeper, game.standing.crew.rota(sweeper))
-    :place_bin(_) | :remove_bin(_) => plans.bins(game.standing)
+    :round(sweeper, _, _) | :rest(sweeper, _) => plans.rota(game, sweeper)
+    :place_bin(_) | :remove_bin(_) => plans.bins(game)
   }
 
   "{change}\n{plans.cost(game)}"
+}
+
+fn give(edit game: Game, order: Order) -> Text {
+  game.obey(order) catch refusal { return explain(game, refusal) }
+  confirm(game, order)
+}
+
+fn give_for_today(edit game: Game, order: Order) -> Text {
+  game.obey_for_today(order) catch refusal { return explain(game, refusal) }
+  confirm(game, order)
 }
 
 fn offer(edit game: Game, stall: Stall, to: Patch, pounds: Size) -> Text {
@@ -135,6 +152,11 @@ pub fn respond(edit game: Game, line: Str) -> Answer uses nothing {
   command = commands.parse(line) catch mistake { return Answer { text: mistake.advice } }
   match command {
     :give(order) => Answer { text: give(edit game, order) }
+    :give_for_today(order) => Answer { text: give_for_today(edit game, order) }
+    :clear_today => {
+      game.clear_today()
+      Answer { text: plans.all_orders(game) }
+    }
     :offer(stall, to, pounds) => Answer { text: offer(edit game, stall, to, pounds) }
     :show(query) => Answer { text: show(game, query) }
     :go => play_day(edit game)
