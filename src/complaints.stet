@@ -2,7 +2,9 @@
 import ./hours { Hour, hour_count, opening }
 import ./square { Patch, patch_count }
 
-const overlooked_mess = 3
+pub const overlooked_mess = 3
+pub const dropping_points = 2
+pub const dropping_points_by_food = 4  // at a stall or a seat
 const annoyance_per_complaint = 50
 
 pub type Cause = crumbs | wrappers | droppings
@@ -14,7 +16,8 @@ fn Mess.weight(self, cause: Cause) -> Int {
   match cause {
     :crumbs => @crumbs
     :wrappers => @wrappers
-    :droppings => @droppings * if @is_eating_place { 4 } else { 2 }
+    :droppings => @droppings
+      * if @is_eating_place { dropping_points_by_food } else { dropping_points }
   }
 }
 

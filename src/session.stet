@@ -2,6 +2,7 @@
 import ./bins
 import ./birdwatching
 import ./commands { Query, Verb }
+import ./complaints
 import ./contract
 import ./dialogue
 import ./game { Game, Refusal }
@@ -54,6 +55,9 @@ fn help() -> Text {
     The market is open from {hours.opening} to {hours.closing}. A round replaces that sweeper's orders for
     those hours only. Sweepers clean each patch that they cross, and empty its bin.
     Name a stop twice to linger there. A bin holds {bins.capacity} pieces, and costs £{contract.bin_rent} a day.
+    A scrap is 1 point of mess, and a dropping is {complaints.dropping_points}, or {complaints.dropping_points_by_food} at a stall or a seat.
+    There are seats at F2, B4 and F4. People overlook {complaints.overlooked_mess} points, and a patch with
+    no more than that is presentable.
     On a map, 2h means 200 to 299, and ## means 1,000 or more.
     """
 }

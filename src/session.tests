@@ -433,3 +433,43 @@ test "today's orders are shown only where they differ" {
   expect last_answer(["today rest ada", "rest ada", "plan"]) == last_answer(["rest ada", "plan"])
   expect last_answer(["today unbin E2", "today unbin C3"]).contains("\nBins, today only: none\n")
 }
+
+test "the help lists every command, and explains mess" {
+  expect "Help:\n" + last_answer(["help"]) == """
+    Help:
+      round ada 9-12 B4 C2  walk these stops in a loop, a patch every 15 minutes
+      rest ada [9-12]       give a sweeper these hours off, or the whole day
+      bin E2                hire a bin, which serves its patch and those beside it
+      unbin E2              send a bin back
+      today rest ada        give any of those four orders for today only
+      today clear           go back to the standing orders
+      ask bakery B1         hear what a trader would want for moving there
+      offer bakery B1 15    offer pounds for it; they may take less than they ask
+      go                    open the market, and see the evening's maps
+      plan                  the standing orders
+      route                 where each sweeper will be, every 15 minutes
+      report                last evening's maps again
+      look F4               the same day on one patch, hour by hour
+      stalls                who sells what, where and when
+      habits                where and when the flock expects to eat
+      birds                 the pigeons by name
+      watch Dot             where one pigeon went, and why
+      map                   the square
+      help                  this list
+      quit                  leave the game
+
+    The market is open from 7 to 19. A round replaces that sweeper's orders for
+    those hours only. Sweepers clean each patch that they cross, and empty its bin.
+    Name a stop twice to linger there. A bin holds 30 pieces, and costs £3 a day.
+    A scrap is 1 point of mess, and a dropping is 2, or 4 at a stall or a seat.
+    There are seats at F2, B4 and F4. People overlook 3 points, and a patch with
+    no more than that is presentable.
+    On a map, 2h means 200 to 299, and ## means 1,000 or more.
+    """
+}
+
+test "the help names the very patches that have seats" {
+  [a, b, c] =
+    square.patches.filter(square.has_seats).map(patch_name) else panic("there are three seats")
+  expect help().contains("There are seats at {a}, {b} and {c}.")
+}
