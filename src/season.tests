@@ -95,6 +95,8 @@ test "looking is free, and so is a mistake" (
     "watch {noise}",
     "?{noise}",
     "round ada 9-12 A1 ?{noise}",
+    "today ?{noise}",
+    "today round ada 9-12 A1 ?{noise}",
   ] {
     answer = respond(edit game, line)
     expect game == before and not answer.is_last and not answer.text.is_blank()
@@ -273,9 +275,97 @@ test "whatever the orders, a seed has the same weather and equally firm traders"
   }
 }
 
-test "the sweepers walk the route that I was shown" (seed: Int, moves: List<Move>) {
+// These are near each other, and two have the last keeper's bins, so that orders often overlap.
+type BinPlace = c2 | d2 | e2 | c3
+
+type Job =
+  | round(Sweeper, Hour, Hour, Patch, Patch, Patch)
+  | rest(Sweeper)
+  | bin(BinPlace)
+  | unbin(BinPlace)
+
+type Step = standing(Job) | today(Job) | clear
+
+fn job_line(job: Job) -> Text {
+  match job {
+    :round(sweeper, one, other, a, b, c) => typed(:round(sweeper, one, other, a, b, c))
+    :rest(sweeper) => typed(:rest(sweeper))
+    :bin(place) => "bin {place.name}"
+    :unbin(place) => "unbin {place.name}"
+  }
+}
+
+fn step_line(step: Step) -> Text {
+  match step {
+    :standing(job) => job_line(job)
+    :today(job) => "today {job_line(job)}"
+    :clear => "today clear"
+  }
+}
+
+fn is_refusal(answer: Str) -> Bool { answer.starts_with("There's") }
+
+test "an order for today does what it would without that word, and is gone next morning" (
+  seed: Int,
+  mornings: [List<Step>; 2],
+) {
+  set_time_limit(120s)
+  var game = Game.new(seed)
+  for steps in mornings {
+    // Neither of these games hears the word: one gets today's orders too, and the other doesn't.
+    var with_them = copy game, without_them = copy game
+    for step in steps {
+      before = copy game
+      answer = respond(edit game, step_line(step)).text
+      match step {
+        :standing(job) => {
+          today = respond(edit with_them, job_line(job)).text
+          other_days = respond(edit without_them, job_line(job)).text
+          expect is_refusal(answer) == (is_refusal(today) and is_refusal(other_days))
+        }
+        :today(job) =>
+          expect is_refusal(answer) == is_refusal(respond(edit with_them, job_line(job)).text)
+        :clear => with_them = copy without_them
+      }
+
+      expect not is_refusal(answer) or game == before
+    }
+
+    for line in ["route", "map"] {
+      expect respond(edit game, line) == respond(edit with_them, line)
+    }
+
+    plan = respond(edit game, "plan").text
+    (today, other_days) =
+      (respond(edit with_them, "plan").text, respond(edit without_them, "plan").text)
+    if today == other_days {
+      expect plan == today
+    } else {
+      expect number_after(plan, "\nToday costs £") == number_after(today, "A day costs £")
+      expect number_after(plan, "\nOther days cost £") == number_after(other_days, "A day costs £")
+    }
+
+    day = game.day()
+    expect respond(edit game, "go") == respond(edit with_them, "go")
+    expect game.world == with_them.world and game.last_evening == with_them.last_evening
+    expect game.standing == without_them.standing
+    if game.day() == day {  // The purse couldn't cover it.
+      expect respond(edit game, "plan").text == plan
+      return
+    }
+
+    expect game.todays_orders() == game.standing
+  }
+}
+
+test "the sweepers walk the route that I was shown" (
+  seed: Int,
+  moves: List<Move>,
+  steps: List<Step>,
+) {
   set_time_limit(120s)
   var game = game_after(seed, moves)
+  for step in steps { _ = respond(edit game, step_line(step)) }
   (day, shown) = (game.day(), respond(edit game, "route").text)
   _ = respond(edit game, "go")
   if game.day() == day { return }  // The purse couldn't cover it.
@@ -374,11 +464,16 @@ test "the looks still add up in a square that has been left to rot" {
   expect worst >= 100  // A map would have shortened that.
 }
 
-test "nothing that I do in the morning changes a look" (seed: Int, moves: List<Move>) {
+test "nothing that I do in the morning changes a look" (
+  seed: Int,
+  moves: List<Move>,
+  steps: List<Step>,
+) {
   set_time_limit(120s)
   var game = Game.new(seed)
   before = looks(edit game)
   for move in moves.filter(move => move != :go) { _ = respond(edit game, typed(move)) }
+  for step in steps { _ = respond(edit game, step_line(step)) }
   expect looks(edit game) == before
 }
 

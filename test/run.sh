@@ -50,6 +50,16 @@ grep -q '^=== Dismissed ===$' out
 test "$(grep -c "^That isn't a command" out)" = 1
 grep -q '^=== Evening of day 1 ===$' out
 
+# So is one for today only, beside a standing one, and the next day has the standing one again.
+{
+  printf 'round ada 7-19'; repeat 500000 ' A1 G5'
+  printf '\ntoday round ada 7-19'; repeat 500000 ' G1 A5'
+  printf '\nroute\ngo\nroute\nlook G1\n'
+} > long
+"$PROGRAM" --seed 1 < long > out
+test "$(awk '$1 == 7 { printf "%s ", $2 }' out)" = 'G1 A1 '
+grep -q "^Ada's visits     1 " out
+
 # A seed has to be a number.
 status=0
 "$PROGRAM" --seed soon < /dev/null 2> err || status=$?
