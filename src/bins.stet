@@ -18,6 +18,8 @@ table chance_of_binning(scrap: Scrap) -> F64 {
   :crumb   => 0.25
 }
 
+pub spec fn Bins.places(self) -> [Patch] { @all.map(bin => bin.patch) }
+
 pub spec fn Bins.caught_today(self) -> Int { @all.sum(bin => bin.caught_today) }
 
 // Returns true if the piece goes in the nearest bin that has room, on its patch or next to it.

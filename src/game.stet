@@ -167,6 +167,11 @@ pub fn Game.obey(edit self, order: Order) {
   claim if fails { identical(self, old self) }
   claim @is_undisturbed_since(old self) and @purse == old @purse
 
+  claim fails
+    == ((old @standing).is_as_asked(order) and (old self).todays_orders().is_as_asked(order))
+  claim @standing.is_after(old @standing, order)
+  claim @todays_orders().is_after((old self).todays_orders(), order)
+
   if objection(@standing, order) is some(refusal)
       and objection(@todays_orders(), order) is not none {
     fail refusal
@@ -178,6 +183,11 @@ pub fn Game.obey(edit self, order: Order) {
 
 pub fn Game.obey_for_today(edit self, order: Order) {
   claim if fails { identical(self, old self) }
+  claim fails == (old self).todays_orders().is_as_asked(order)
+
+  // It does to today's orders just what `obey` does, and nothing to anything else.
+  claim @todays_orders().is_after((old self).todays_orders(), order)
+  claim identical(self, Game { ..old self, for_today: @for_today })
 
   if objection(@todays_orders(), order) is some(refusal) { fail refusal }
 
@@ -186,7 +196,12 @@ pub fn Game.obey_for_today(edit self, order: Order) {
   @for_today = today
 }
 
-pub fn Game.clear_today(edit self) { @for_today = none }
+pub fn Game.clear_today(edit self) {
+  claim @todays_orders() == @standing
+  claim identical(self, Game { ..old self, for_today: @for_today })
+
+  @for_today = none
+}
 
 pub fn Game.talks_with(self, stall: Stall) -> read Talks { @talks[Int(stall)] }
 
@@ -263,6 +278,10 @@ pub fn Game.play_day(edit self) {
     @last_evening.cost == contract.daily_cost((old self).todays_orders())
       and @last_evening.pay == max(80 - log.complaints.total(), 0) + bonus
   }
+
+  // Today's orders are the ones that are played, and tomorrow's begin as the standing orders.
+  claim if succeeds { @last_evening.log.has_followed((old self).todays_orders()) }
+  claim if succeeds { @standing == old @standing and @todays_orders() == @standing }
 
   // Warnings count the days running that have had 60 complaints or more.
   claim if succeeds {

@@ -1,5 +1,5 @@
 // What the keeper has ordered: the sweepers' rounds, and where the bins stand.
-import ./hours { Span }
+import ./hours { Hour, Span }
 import ./square { Patch }
 import ./sweepers { Crew, Sweeper }
 
@@ -16,8 +16,44 @@ pub type Orders {
 
 pub fn Orders.new() -> Orders { Orders {} }
 
+// Whether this sweeper has these stops in these hours, and all else is as it was.
+spec fn Orders.is_reassigned(
+  self,
+  before: Orders,
+  who: Sweeper,
+  span: Span,
+  stops: [Patch],
+) -> Bool {
+  @bins == before.bins and every sweeper: Sweeper, hour: Hour {
+    if sweeper == who and span.from <= hour < span.until {
+      @crew.rota(sweeper).stops_at(hour) == stops
+    } else {
+      @crew.rota(sweeper).stops_at(hour) == before.crew.rota(sweeper).stops_at(hour)
+    }
+  }
+}
+
+// Whether these are just what `before` becomes with this order.
+pub spec fn Orders.is_after(self, before: Orders, order: Order) -> Bool {
+  match order {
+    :round(sweeper, span, stops) => @is_reassigned(before, sweeper, span, stops)
+    :rest(sweeper, span) => @is_reassigned(before, sweeper, span, [])
+    :place_bin(patch) => @crew == before.crew
+      and @bins == if before.bins.has(patch) { before.bins } else { before.bins + [patch] }
+    :remove_bin(patch) => @crew == before.crew and @bins == before.bins.filter(bin => bin != patch)
+  }
+}
+
+// Whether this order is about a bin, and these already have it that way.
+pub spec fn Orders.is_as_asked(self, order: Order) -> Bool {
+  (order is :place_bin(patch) and @bins.has(patch))
+    or (order is :remove_bin(patch) and not @bins.has(patch))
+}
+
 // A patch holds one bin, so hiring a second does nothing.
 pub fn Orders.add(edit self, order: Order) {
+  claim @is_after(old self, order)
+
   match order {
     :round(sweeper, span, stops) => @crew.rota(sweeper).assign(span, stops)
     :rest(sweeper, span) => @crew.rota(sweeper).assign(span, [])

@@ -145,6 +145,27 @@ pub fn respond(edit game: Game, line: Str) -> Answer uses nothing {
   claim game.is_undisturbed_since(old game)
     or (commands.parse(line) returns :go and game.is_a_day_after(old game))
 
+  // Only an order without `today` changes the standing orders.
+  claim if commands.parse(line) returns :give(order) {
+    game.standing.is_after(old game.standing, order)
+  } else {
+    game.standing == old game.standing
+  }
+
+  // With that word or without, an order does the same to today's orders. Apart from `today clear`,
+  // nothing else changes them until they've been played.
+  claim if commands.parse(line) returns :give(order) | :give_for_today(order) {
+    game.todays_orders().is_after((old game).todays_orders(), order)
+  } else if commands.parse(line) returns :clear_today
+      or game.last_evening.day != old game.last_evening.day {
+    game.todays_orders() == game.standing
+  } else {
+    game.todays_orders() == (old game).todays_orders()
+  }
+
+  claim game.last_evening.day == old game.last_evening.day
+    or game.last_evening.log.has_followed((old game).todays_orders())
+
   // No other line takes back a price that a trader has named.
   claim game.has_kept_prices_of(old game) or commands.parse(line) returns :go
 

@@ -38,6 +38,11 @@ pub fn DayLog.visits(self, sweeper: Sweeper, patch: Patch, hour: Hour) -> Int {
   sweepers.during(@routes[Int(sweeper)], hour).count(place => place == patch)
 }
 
+pub spec fn DayLog.has_followed(self, given: Orders) -> Bool {
+  @bins.map(bin => bin.patch) == given.bins
+    and if given.crew.routes() returns routes { @routes == routes }
+}
+
 pub fn DayLog.has_pleased_guests(self) -> Bool {
   @occasion is some((_, mess)) and mess.eyesore() == 0
 }
@@ -90,6 +95,48 @@ fn World.sweep(edit self, routes: [List<Patch?>], time: Time) -> List<Patch> {
   brooms
 }
 
+// Returns a patch for each time that one was swept.
+fn World.run_hour(
+  edit self,
+  hour: Hour,
+  routes: [List<Patch?>],
+  crowd: F64,
+  edit rng: Rng,
+) -> List<Patch> {
+  claim @rubbish_counted() == (old self).rubbish_counted() + thrown_away()
+  claim Market.rubbish.calls.size == quarters and World.sweep.calls.size == quarters
+  claim @flock.has_lived_since(old @flock, hour - 1, hour)
+  claim @has_kept_accounts(old self, result)
+
+  var sweeps = List<Patch>()
+  @flock.begin_hour(hour)
+  for quarter in 0..quarters {
+    invariant @rubbish_counted() == (old self).rubbish_counted() + thrown_away()
+    invariant Market.rubbish.calls.size == quarter and World.sweep.calls.size == quarter
+    invariant @flock.has_lived_since(old @flock, hour - 1, hour)
+    invariant @has_kept_accounts(old self, sweeps)
+
+    time = Time { hour, quarter }
+    @drop_rubbish(hour, crowd, edit rng)
+    brooms = @sweep(routes, time)
+    @flock.act(time, brooms, edit @ground, edit @droppings, edit rng)
+    sweeps.extend(brooms)
+  }
+
+  sweeps
+}
+
+// Whether, since `before`, the bins have stayed put, what each patch counts as eaten has gone in
+// the birds' diaries, and only these patches have been swept.
+spec fn World.has_kept_accounts(self, before: World, sweeps: [Patch]) -> Bool {
+  @bins.places() == before.bins.places() and every patch: Patch {
+    @ground[patch].left_over == before.ground[patch].left_over
+      and @ground[patch].eaten - before.ground[patch].eaten
+        == @flock.eaten_on(patch) - before.flock.eaten_on(patch)
+      and (@ground[patch].swept == before.ground[patch].swept or sweeps.has(patch))
+  }
+}
+
 pub fn World.mess(self, patch: Patch) -> Mess {
   Mess {
     crumbs: @ground[patch].crumbs,
@@ -115,16 +162,27 @@ fn World.end_hour(
 
 // Whether each patch's account opened with just the scraps that were lying there the night before,
 // what it counts as eaten is in the birds' diaries, and what it counts as swept met a broom.
-pub spec fn World.has_true_accounts(self, last_night: World, log: DayLog) -> Bool {
-  log.bins == @bins.all and every patch: Patch {
+spec fn World.has_true_ground(self, last_night: World, sweeps: [Patch]) -> Bool {
+  every patch: Patch {
     @ground[patch].left_over == last_night.ground[patch].crumbs + last_night.ground[patch].wrappers
       and @ground[patch].eaten == @flock.eaten_on(patch)
-      and (@ground[patch].swept == 0 or log.sweeps.has(patch))
+      and (@ground[patch].swept == 0 or sweeps.has(patch))
   }
+}
+
+pub spec fn World.has_true_accounts(self, last_night: World, log: DayLog) -> Bool {
+  log.bins == @bins.all and @has_true_ground(last_night, log.sweeps)
 }
 
 pub fn World.run_day(edit self, orders: Orders, conditions: Conditions, edit rng: Rng) -> DayLog {
   claim @has_true_accounts(old self, result)
+
+  // The sweepers sweep in each of the day's 48 quarters, by the routes that the orders give.
+  claim result.has_followed(orders)
+  claim World.sweep.calls.size == 48
+  claim before World.sweep(_, routes, time) {
+    routes == orders.crew.routes() and time.quarters_since_opening() == World.sweep.calls.size
+  }
 
   // The evening's accounts have each piece that was thrown away just once.
   claim @rubbish_counted() == thrown_away()
@@ -149,24 +207,19 @@ pub fn World.run_day(edit self, orders: Orders, conditions: Conditions, edit rng
 
   spec dawn = @flock
   for hour in opening..closing {
+    // The night took a 25th at most, and from dawn on a memory can lose a fifth just once.
+    invariant @flock.has_lived_since(dawn, opening - 1, hour - 1)
+    invariant @has_true_ground(old self, log.sweeps)
+    invariant @rubbish_counted() == thrown_away()
+    invariant @bins.places() == orders.bins
+    invariant Market.rubbish.calls.size == (hour - opening) * quarters
+    invariant World.sweep.calls.size == (hour - opening) * quarters
+
     if conditions.occasion is some(occasion) and occasion.hour == hour {
       log.occasion = (occasion, @mess(occasion.venue.patch()))
     }
 
-    @flock.begin_hour(hour)
-    for quarter in 0..quarters {
-      // The night took a 25th at most, and from dawn on a memory can lose a fifth just once.
-      invariant @flock.has_lived_since(dawn, opening - 1, hour)
-      invariant @rubbish_counted() == thrown_away()
-      invariant Market.rubbish.calls.size == (hour - opening) * quarters + quarter
-
-      time = Time { hour, quarter }
-      @drop_rubbish(hour, conditions.crowd(), edit rng)
-      brooms = @sweep(log.routes, time)
-      @flock.act(time, brooms, edit @ground, edit @droppings, edit rng)
-      log.sweeps.extend(brooms)
-    }
-
+    log.sweeps.extend(@run_hour(hour, log.routes, conditions.crowd(), edit rng))
     @end_hour(hour, edit log.complaints, edit log.logbooks)
   }
 
