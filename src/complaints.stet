@@ -34,6 +34,9 @@ pub type Complaints {
   pub readonly by_patch_and_hour: [[Int; hour_count]; patch_count],
   pub readonly by_cause: [Int; Cause.all.size],
 }
+  // A patch's hours add up to its day, and an hour's patches to the whole square's hour.
+  claim every patch: Patch { @by_patch_and_hour[patch].sum() == @by_patch[patch] }
+  claim every at in 0..hour_count { @by_patch_and_hour.sum(hours => hours[at]) == @by_hour[at] }
 
 pub fn Complaints.new() -> Complaints {
   Complaints {

@@ -49,6 +49,12 @@ pub type Game {
   // The keeper never spends money that isn't there.
   claim @purse >= 0
   claim @talks.size == Stall.all.size
+  // On each patch, last evening's twelve hours add up to the report's count of scraps.
+  claim @last_evening.log.adds_up_to(@world.ground, 12)
+  // Nothing in the morning changes what the evening recorded.
+  claim every method {
+    @last_evening.day != old @last_evening.day or @last_evening == old @last_evening
+  }
   // Only the passing of a day changes a bird or the mess.
   claim every method {
     @last_evening.day != old @last_evening.day or @is_undisturbed_since(old self)

@@ -43,6 +43,13 @@ pub spec fn DayLog.has_followed(self, given: Orders) -> Bool {
     and if given.crew.routes() returns routes { @routes == routes }
 }
 
+// Whether each patch's logbook has this many hours, and they add up to its tally.
+pub spec fn DayLog.adds_up_to(self, ground: Ground, hours: Int) -> Bool {
+  every patch: Patch {
+    @logbooks[patch].hours.size == hours and @logbooks[patch].adds_up_to(ground[patch])
+  }
+}
+
 pub fn DayLog.has_pleased_guests(self) -> Bool {
   @occasion is some((_, mess)) and mess.eyesore() == 0
 }
@@ -153,7 +160,23 @@ fn World.end_hour(
   edit complaints: Complaints,
   edit logbooks: [Logbook; patch_count],
 ) {
+  proved require every patch: Patch { logbooks[patch].left_over == @ground[patch].left_over }
+
+  claim every patch: Patch {
+    logbooks[patch].adds_up_to(@ground[patch])
+      and logbooks[patch].hours.size == (old logbooks)[patch].hours.size + 1
+  }
+
   for patch in 0..patch_count {
+    invariant every other: Patch {
+      if other < patch {
+        logbooks[other].adds_up_to(@ground[other])
+          and logbooks[other].hours.size == (old logbooks)[other].hours.size + 1
+      } else {
+        logbooks[other] == (old logbooks)[other]
+      }
+    }
+
     mess = @mess(patch)
     complaints.look_at(patch, hour, mess)
     logbooks[patch].end_hour(@ground[patch], mess)
@@ -176,6 +199,7 @@ pub spec fn World.has_true_accounts(self, last_night: World, log: DayLog) -> Boo
 
 pub fn World.run_day(edit self, orders: Orders, conditions: Conditions, edit rng: Rng) -> DayLog {
   claim @has_true_accounts(old self, result)
+  claim result.adds_up_to(@ground, 12)
 
   // The sweepers sweep in each of the day's 48 quarters, by the routes that the orders give.
   claim result.has_followed(orders)
@@ -212,6 +236,12 @@ pub fn World.run_day(edit self, orders: Orders, conditions: Conditions, edit rng
     invariant @has_true_ground(old self, log.sweeps)
     invariant @rubbish_counted() == thrown_away()
     invariant @bins.places() == orders.bins
+    invariant every patch: Patch {
+      log.logbooks[patch].left_over == @ground[patch].left_over
+        and log.logbooks[patch].hours.size == hour - opening
+    }
+
+    invariant hour == opening or log.adds_up_to(@ground, hour - opening)
     invariant Market.rubbish.calls.size == (hour - opening) * quarters
     invariant World.sweep.calls.size == (hour - opening) * quarters
 
