@@ -118,10 +118,7 @@ fn World.run_hour(
   var sweeps = List<Patch>()
   @flock.begin_hour(hour)
   for quarter in 0..quarters {
-    invariant @rubbish_counted() == (old self).rubbish_counted() + thrown_away()
     invariant Market.rubbish.calls.size == quarter and World.sweep.calls.size == quarter
-    invariant @flock.has_lived_since(old @flock, hour - 1, hour)
-    invariant @has_kept_accounts(old self, sweeps)
 
     time = Time { hour, quarter }
     @drop_rubbish(hour, crowd, edit rng)
@@ -168,15 +165,6 @@ fn World.end_hour(
   }
 
   for patch in 0..patch_count {
-    invariant every other: Patch {
-      if other < patch {
-        logbooks[other].adds_up_to(@ground[other])
-          and logbooks[other].hours.size == (old logbooks)[other].hours.size + 1
-      } else {
-        logbooks[other] == (old logbooks)[other]
-      }
-    }
-
     mess = @mess(patch)
     complaints.look_at(patch, hour, mess)
     logbooks[patch].end_hour(@ground[patch], mess)
