@@ -473,3 +473,13 @@ test "the help names the very patches that have seats" {
     square.patches.filter(square.has_seats).map(patch_name) else panic("there are three seats")
   expect help().contains("There are seats at {a}, {b} and {c}.")
 }
+
+test "a bin that's hired again for today is the newest for that day only" {
+  var game = Game.new(1)
+  for line in ["today unbin E2", "today bin E2"] { _ = say(edit game, line) }
+  expect say(edit game, "go") == last_answer(["unbin E2", "bin E2", "go"])
+  expect game.last_evening.log.bins.map(bin => patch_name(bin.patch)) == ["C3", "E2"]
+
+  _ = say(edit game, "go")
+  expect game.last_evening.log.bins.map(bin => patch_name(bin.patch)) == ["E2", "C3"]
+}
