@@ -30,6 +30,11 @@ That reads last night's maps, gives Cleo an evening round, hires a bin, moves th
 the market. Then `habits` shows that the flock still expects breakfast at C2, where the bakery used
 to be, and `watch` tells where one pigeon went and why.
 
+To plan by the clock, `look F4` shows one patch's last day hour by hour, and `route` shows where
+each sweeper will be in every quarter of an hour. Put `today` before `round`, `rest`, `bin` or
+`unbin` to give that order for one day only, as in `today round bram 10-11 C1`, and type
+`today clear` to go back to the standing orders.
+
 ## What's proved
 
 **Scraps**
@@ -38,10 +43,25 @@ to be, and `watch` tells where one pigeon went and why.
 - On each patch, and in the evening's total, the scraps that were left over or dropped equal those
   that are swept, eaten or still lying. Each day opens with as many as were lying the night before.
 - What a patch counts as eaten is just what the birds' diaries have for it. It counts nothing as
-  swept unless the day's log has a sweeper there. Routes, and how much a sweeper clears, are only
-  tested.
+  swept unless the day's log has a sweeper there. How much a sweeper clears is only tested.
 - A pigeon that feeds gains just the crumbs that its patch loses, and leaves the wrappers. It fouls
   only the patch that it's perched over, and droppings lie only beneath perches.
+
+**A patch's hours**
+- In the record that `look` prints, each hour's scraps balance, and a patch's twelve hours add up to
+  its count in the evening's report. Its complaints add up to the report's, by patch and by hour.
+  No line but `go` changes that record. That each figure is under the right hour, and the rows for
+  droppings, mess and visits, are only tested.
+
+**Today's orders**
+- An order makes the same change to today's orders with `today` or without it, and only one without
+  it changes the standing orders. A round or a rest replaces just that sweeper's hours. An order is
+  refused just when it's a `bin` or `unbin` that would change nothing.
+- Today's orders go back to the standing ones at `today clear` and when a day has been played. No
+  other line but an order changes them.
+- A day is charged for and played with today's orders: it has just their bins, and in each quarter
+  of an hour the sweepers sweep just the patches on their routes. Working out a route from the
+  rounds, that `route` prints those routes, and which differences `plan` shows, are only tested.
 
 **Choices**
 - Each time that the flock moves, each pigeon has one turn. It only sets off for a perch that it
@@ -86,7 +106,6 @@ fresh random number.
 
 Everything else, including that the flock learns the stalls' and sweepers' hours, finds a stall
 wherever it stands and keeps calling at an old pitch for weeks; that memories do fade; shooing,
-routes, bins, complaints and traders' prices; reading commands and carrying out orders; that the
-printed maps, totals, quotes and pay slips are the game's real figures; that a seed repeats its
-game; when the game ends; and that a good timetable lasts the season while an idle keeper is
-dismissed.
+routes, bins, complaints and traders' prices; reading commands; that the printed maps, tables,
+totals, quotes and pay slips are the game's real figures; that a seed repeats its game; when the
+game ends; and that a good timetable lasts the season while an idle keeper is dismissed.
