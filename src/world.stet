@@ -1,5 +1,4 @@
 // Everything that's in the square, and how a day passes there.
-import arrays
 import random { Rng }
 import ./bins { Bin, Bins }
 import ./calendar { Conditions, Occasion }
@@ -211,11 +210,8 @@ pub fn World.run_day(edit self, orders: Orders, conditions: Conditions, edit rng
   @bins.next_day(orders.bins)
   if conditions.weather == :rain { @droppings.wash() }
 
-  var log = DayLog {
-    flock_news: @flock.wake(edit rng),
-    routes: orders.crew.routes(),
-    logbooks: arrays.map(@ground, tally => Logbook.new(tally.left_over)),
-  }
+  var log = DayLog { flock_news: @flock.wake(edit rng), routes: orders.crew.routes() }
+  for patch, tally in @ground { log.logbooks[patch] = Logbook.new(tally.left_over) }
 
   spec dawn = @flock
   for hour in opening..closing {
