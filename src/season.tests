@@ -308,9 +308,11 @@ fn is_refusal(answer: Str) -> Bool { answer.starts_with("There's") }
 test "an order for today does what it would without that word, and is gone next morning" (
   seed: Int,
   mornings: [List<Step>; 2],
+  is_short_of_money: Bool,
 ) {
   set_time_limit(120s)
   var game = Game.new(seed)
+  if is_short_of_money { _ = respond(edit game, "offer bakery B1 110") }
   for steps in mornings {
     // Neither of these games hears the word: one gets today's orders too, and the other doesn't.
     var with_them = copy game, without_them = copy game
