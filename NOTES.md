@@ -1,7 +1,7 @@
 # Notes
 
 ## Open questions
-1. How should `look` print a figure of 100 or more? No case has one. A map rounds it down to `1h`, but then an hour's scraps wouldn't balance, so `look` prints every figure in full, and widens its columns if one reaches 1,000.
+None.
 
 ## Rules that must always hold
 1. Each piece of rubbish goes in one bin or becomes a scrap. Each scrap is swept, eaten or still lying there, and is never counted twice.
@@ -14,8 +14,10 @@
 8. Once a trader has named a price for a patch, they take it for the rest of that morning, so long as they're still talking, the patch is free and I have the money.
 9. Two games with the same seed have the same weather and equally firm traders on every day that both reach.
 10. An order for today does just what it would do without that word, for that one day. Next morning my standing orders are as if I had never given it.
-11. The sweepers walk just the route that I was last shown, if I give no order after it.
+11. The sweepers walk just the route that I was last shown, if I give no order after it, and take none back.
 12. What `look` says is what happened. Each hour's scraps balance, and the hours and patches add up to the evening's report.
+13. After `undo`, my orders, the stalls and my purse are just as they were before that order or deal. If I then type `go`, the evening is as if I had never made the slip.
+14. Nothing can be taken back once its day has been played.
 
 ## Other rules that a player would notice
 The game's opening text and its `help`, `plan` and `stalls` commands give the fee, the wages, the rent and the stalls' hours.
@@ -38,8 +40,17 @@ The game's opening text and its `help`, `plan` and `stalls` commands give the fe
 - `route` and `map` show today's orders. `go` charges for them and plays them, and the evening reports on them. If `go` is refused, they stay.
 - A mistake in an order after `today` gets its usual advice, with `today` before any example of a command. Anything else after `today`, or nothing, gets `Write it like this: today rest ada`.
 
+**Taking back a slip**
+- `undo` takes back this morning's last order or deal, and then the one before, as far as the start of the morning. It can't itself be undone, and takes no word after it.
+- Every accepted `round`, `rest`, `bin` and `unbin` counts, with `today` or without, even if it changed nothing. So does `today clear`. The reply is `Taken back.`, and then what that order's reply shows, as things now stand.
+- A bin that `undo` brings back is as old as it was, and not the newest.
+- When a deal is taken back, the stall returns to its old patch and I get back what I paid. That trader has still done talking for the day.
+- `undo` passes over everything else, even a refused `go`. An offer that made no deal stays heard, and an insult isn't forgotten.
+- `undo` raises no price. If a move lowered another trader's price, that price stands for the morning, even once the move has been taken back.
+
 **Looking at a patch**
 - `look` covers the same day as `report`, and nothing that I do in the morning changes it.
+- It prints every figure in full, and widens its columns when it must.
 - Dropped, Eaten, Swept and Complaints count what happened there in that hour, and a sweeper's row counts the quarters of it that they spent there.
 - What's lying, the droppings and the mess are as people found them when the hour ended, so guests at 11:00 found what's under 10. Mess is in points, before any are overlooked, with the stalls where they stood that day.
 
