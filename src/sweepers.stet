@@ -10,21 +10,23 @@ pub table Sweeper | title: Str | broom: Size | brush: Size | wage: Int {
   cleo            | "Cleo"     | 5           | 1           | 2
 }
 
-// One sweeper's stops for each hour from opening. An hour with no stops is time off.
-pub type Rota { stops: [List<Patch>; hour_count] }
+// One sweeper's stops for each hour from opening. An hour with no stops is time off. A round may
+// be any length, so its stops are shared between its hours, and between copies of the rota.
+pub type Rota { stops: [Frozen<List<Patch>>; hour_count] }
 
 // Consecutive hours that have the same stops.
 pub data Round { from: Int, until: Int, stops: List<Patch> }
 
-pub fn Rota.new() -> Rota { Rota { stops: [List<Patch>(); hour_count] } }
+pub fn Rota.new() -> Rota { Rota { stops: [Frozen.of(List<Patch>()); hour_count] } }
 
-pub fn Rota.stops_at(self, hour: Hour) -> [Patch] { @stops[hour - opening] }
+pub fn Rota.stops_at(self, hour: Hour) -> [Patch] { @stops[hour - opening].value }
 
-pub fn Rota.hours_worked(self) -> Int { @stops.count(stops => not stops.is_empty()) }
+pub fn Rota.hours_worked(self) -> Int { @stops.count(stops => not stops.value.is_empty()) }
 
 // Replaces whatever was planned for these hours.
 pub fn Rota.assign(edit self, span: Span, stops: [Patch]) {
-  for hour in span.from..span.until { @stops[hour - opening] = stops }
+  frozen = Frozen.of(copy stops)
+  for hour in span.from..span.until { @stops[hour - opening] = frozen }
 }
 
 pub fn Rota.rounds(self) -> List<Round> {

@@ -3,8 +3,6 @@ import ./hours { Span }
 import ./litter { Scrap }
 import ./square { at }
 
-const no_orders = Orders.new()
-
 // A square where the flock has had ten days to learn, with Ada at the bakery during these hours.
 fn settled(seed: Int, swept: Span?) -> World {
   var rng = random.new(seed), world = World.new(edit rng)
@@ -42,7 +40,7 @@ test "birds keep calling at the old pitch, and are slow to give up on it" {
   world.market.move(:bakery, at("G5"))
   world.ground = litter.clean_ground()
   for day in 1..=30 {
-    _ = world.run_day(no_orders, calendar.ordinary_day, edit rng)
+    _ = world.run_day(Orders.new(), calendar.ordinary_day, edit rng)
     expect world.ground[at("C2")].dropped == 0
     if day == 1 { expect 4 * world.flock.expects(at("C2"), 8) > 3 * before }
     if day <= 14 { expect world.flock.vain_visits(at("C2")) > 5 }
@@ -54,8 +52,8 @@ test "birds keep calling at the old pitch, and are slow to give up on it" {
 test "rain washes off droppings, but never scraps" {
   var wet = settled(1, none), dry = copy wet, rng = random.new(1)
   lying = litter.total(wet.ground).lying()
-  _ = wet.run_day(no_orders, Conditions { weekday: :monday, weather: :rain }, edit rng)
-  _ = dry.run_day(no_orders, Conditions { weekday: :monday, weather: :cloud }, edit rng)
+  _ = wet.run_day(Orders.new(), Conditions { weekday: :monday, weather: :rain }, edit rng)
+  _ = dry.run_day(Orders.new(), Conditions { weekday: :monday, weather: :cloud }, edit rng)
   expect 3 * wet.droppings.total() < 2 * dry.droppings.total()
   expect litter.total(wet.ground).left_over == lying
 }
@@ -66,7 +64,7 @@ test "the flock finds a stall that has moved to a quiet corner, but not at once"
   world.market.move(:bakery, at("F1"))
   world.ground = litter.clean_ground()
   for day in 1..=10 {
-    _ = world.run_day(no_orders, calendar.ordinary_day, edit rng)
+    _ = world.run_day(Orders.new(), calendar.ordinary_day, edit rng)
     if day == 1 {
       expect world.flock.expects(at("F1"), 9) < world.flock.expects(at("C2"), 9)
     }
@@ -84,7 +82,7 @@ test "wherever a stall can stand, the flock learns to expect a meal there within
     var world = copy before, rng = random.stream(seed, 1), days = 0
     world.market.move(:bakery, patch)
     while days < 21 and world.flock.expects(patch, 8) < 10 {
-      _ = world.run_day(no_orders, calendar.ordinary_day, edit rng)
+      _ = world.run_day(Orders.new(), calendar.ordinary_day, edit rng)
       days += 1
     }
 
@@ -102,7 +100,7 @@ test "with crumbs on every patch and no other food, the flock comes to eat on ev
 
   var untouched = copy square.patches
   for _ in 0..14 {
-    _ = world.run_day(no_orders, calendar.ordinary_day, edit rng)
+    _ = world.run_day(Orders.new(), calendar.ordinary_day, edit rng)
     untouched.retain(patch => world.ground[patch].eaten == 0)
   }
 
@@ -145,7 +143,7 @@ test "an hour's sweeping clears four loads of the broom and the brush, and no mo
   }
 
   var unswept = copy world, same_rng = copy rng
-  _ = unswept.run_day(no_orders, calendar.ordinary_day, edit same_rng)
+  _ = unswept.run_day(Orders.new(), calendar.ordinary_day, edit same_rng)
 
   var given = Orders.new()
   span = each(Span { from: 7, until: 8 }, Span { from: 18, until: 19 })
@@ -182,7 +180,7 @@ test "people look at every patch once an hour" {
   }
 
   // That's 50 points too many, so each look makes a complaint for each passer-by.
-  complaints = world.run_day(no_orders, calendar.ordinary_day, edit rng).complaints
+  complaints = world.run_day(Orders.new(), calendar.ordinary_day, edit rng).complaints
   for patch in square.patches {
     expect complaints.by_patch[patch] >= 12 * square.footfall(patch)
     expect complaints.by_patch[patch] == 12 * square.footfall(patch)
