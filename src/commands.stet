@@ -24,6 +24,7 @@ pub type Command =
   | give_for_today(Order)
   | clear_today
   | offer(Stall, Patch, pounds: Size)
+  | undo
   | show(Query)
   | go
   | quit
@@ -38,6 +39,7 @@ pub table Verb | usage: Str             | purpose: Str {
   today        | "today rest ada"       | "give any of those four orders for today only"
   ask          | "ask bakery B1"        | "hear what a trader would want for moving there"
   offer        | "offer bakery B1 15"   | "offer pounds for it; they may take less than they ask"
+  undo         | "undo"                 | "take back this morning's last order or deal"
   go           | "go"                   | "open the market, and see the evening's maps"
   plan         | "plan"                 | "the standing orders"
   route        | "route"                | "where each sweeper will be, every 15 minutes"
@@ -106,6 +108,7 @@ pub fn parse(line: Str) -> Command {
         :give_for_today(order(inner, words[2..], "today {inner.usage}"))
     (:ask, [what, place]) => :show(:price(stall(what), patch(place)))
     (:offer, [what, place, amount]) => :offer(stall(what), patch(place), pounds(amount))
+    (:undo, []) => :undo
     (:stalls, []) => :show(:stalls)
     (:habits, []) => :show(:habits)
     (:birds, []) => :show(:birds)

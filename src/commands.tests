@@ -56,3 +56,9 @@ test "today goes before nothing else but clear" {
     each("", "go", "offer bakery B1 16", "look H1", "help", "sweep", "clear ada", "today rest ada")
   expect advice("today {rest}") == "Write it like this: today rest ada"
 }
+
+test "undo takes no word after it, and no today before it" {
+  expect parse(" Undo ") == :undo
+  expect advice("undo {each("2", "all", "undo", "bin E2")}") == "Write it like this: undo"
+  expect advice("today undo") == "Write it like this: today rest ada"
+}

@@ -30,6 +30,15 @@ pub type Refusal =
   | not_arrived(Stall)
   | done_talking(Stall)
   | no_room(Patch)
+  | nothing_to_undo
+
+// Something that the keeper has done, and that `undo` can take back.
+pub type Act = order(Order) | clear_today
+
+// All that `undo` puts back.
+pub data Position { standing: Orders, for_today: Orders? }
+
+pub data Step { act: Act, before: Position }
 
 pub data Evening { day: Int, log: DayLog, cost: Int, pay: Int }
 
@@ -39,8 +48,9 @@ pub type Game {
   pub readonly standing: Orders,
   // all of today's orders, once one has been given for today only
   pub readonly for_today: Orders? = none,
-  talks: List<Talks>,                  // for each stall
-  earlier_markets: List<Market> = [],  // how the stalls stood before each of this morning's moves
+  pub readonly steps: List<Step> = [],  // this morning's that still stand, oldest first
+  talks: List<Talks>,                   // for each stall
+  earlier_markets: List<Market> = [],   // how the stalls stood before each of this morning's moves
   pub readonly last_evening: Evening,
   pub readonly conditions: Conditions,  // of the day that's being planned
   pub readonly purse: Int = contract.first_purse,
@@ -158,6 +168,11 @@ pub fn Game.is_today_different(self) -> Bool {
   @for_today is some(today) and not (today.crew == @standing.crew and today.has_bins_of(@standing))
 }
 
+pub fn Game.position(self) -> Position { Position { standing: @standing, for_today: @for_today } }
+
+// Call this just before the act changes anything.
+fn Game.record(edit self, take act: Act) { @steps.push(Step { act, before: @position() }) }
+
 // Why this order would change none of these, if it's about a bin.
 fn objection(given: Orders, order: Order) -> Refusal? {
   match order {
@@ -183,6 +198,7 @@ pub fn Game.obey(edit self, order: Order) {
     fail refusal
   }
 
+  @record(:order(order))
   @standing.add(order)
   if edit @for_today is some(today) { today.add(order) }
 }
@@ -193,10 +209,11 @@ pub fn Game.obey_for_today(edit self, order: Order) {
 
   // It does to today's orders just what `obey` does, and nothing to anything else.
   claim @todays_orders().is_after((old self).todays_orders(), order)
-  claim identical(self, Game { ..old self, for_today: @for_today })
+  claim identical(self, Game { ..old self, for_today: @for_today, steps: @steps })
 
   if objection(@todays_orders(), order) is some(refusal) { fail refusal }
 
+  @record(:order(order))
   var today = @for_today.take() else @standing
   today.add(order)
   @for_today = today
@@ -204,8 +221,9 @@ pub fn Game.obey_for_today(edit self, order: Order) {
 
 pub fn Game.clear_today(edit self) {
   claim @todays_orders() == @standing
-  claim identical(self, Game { ..old self, for_today: @for_today })
+  claim identical(self, Game { ..old self, for_today: @for_today, steps: @steps })
 
+  @record(:clear_today)
   @for_today = none
 }
 
@@ -269,6 +287,14 @@ pub fn Game.offer(edit self, stall: Stall, to: Patch, pounds: Size) -> Reply {
   reply
 }
 
+// Takes back this morning's last step, and returns what it was.
+pub fn Game.undo(edit self) -> Act {
+  Step { act, before } = @steps.pop() else fail Refusal.nothing_to_undo
+  @standing = before.standing
+  @for_today = before.for_today
+  act
+}
+
 pub fn Game.play_day(edit self) {
   // A day is refused just when its orders can't be paid for, and otherwise costs what was quoted.
   claim fails == (contract.daily_cost((old self).todays_orders()) > old @purse)
@@ -314,6 +340,7 @@ pub fn Game.play_day(edit self) {
   @conditions = tomorrow.conditions
   @world.market.admit_new_stalls(day + 1)
   @earlier_markets.clear()
+  @steps.clear()
   @for_today = none
   for index, edit talks in @talks { talks.next_day(tomorrow.firmness[index]) }
 }

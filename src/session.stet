@@ -93,6 +93,7 @@ fn explain(game: Game, refusal: Refusal) -> Text {
     :not_arrived(stall) => "{stall.trader} won't be here until day {stall.first_day}."
     :done_talking(stall) => "{stall.trader} has done enough talking for today."
     :no_room(patch) => "There's no room for a stall at {patch_name(patch)}."
+    :nothing_to_undo => "There's nothing to undo this morning."
   }
 }
 
@@ -119,6 +120,14 @@ fn offer(edit game: Game, stall: Stall, to: Patch, pounds: Size) -> Text {
   reply = game.offer(stall, to, pounds) catch refusal { return explain(game, refusal) }
   said = dialogue.reply(stall, to, pounds, reply)
   if reply == :deal { "{said}\n{plans.cost(game)}" } else { said }
+}
+
+fn undo(edit game: Game) -> Text {
+  act = game.undo() catch refusal { return explain(game, refusal) }
+  match act {
+    :order(order) => "Taken back.\n{confirm(game, order)}"
+    :clear_today => "Taken back.\n{plans.all_orders(game)}"
+  }
 }
 
 fn play_day(edit game: Game) -> Answer {
@@ -183,6 +192,7 @@ pub fn respond(edit game: Game, line: Str) -> Answer uses nothing {
       Answer { text: plans.all_orders(game) }
     }
     :offer(stall, to, pounds) => Answer { text: offer(edit game, stall, to, pounds) }
+    :undo => Answer { text: undo(edit game) }
     :show(query) => Answer { text: show(game, query) }
     :go => play_day(edit game)
     :quit => Answer { text: "You hang up your broom, with £{game.purse}.", is_last: true }

@@ -445,6 +445,7 @@ test "the help lists every command, and explains mess" {
       today clear           go back to the standing orders
       ask bakery B1         hear what a trader would want for moving there
       offer bakery B1 15    offer pounds for it; they may take less than they ask
+      undo                  take back this morning's last order or deal
       go                    open the market, and see the evening's maps
       plan                  the standing orders
       route                 where each sweeper will be, every 15 minutes
@@ -482,4 +483,102 @@ test "a bin that's hired again for today is the newest for that day only" {
 
   _ = say(edit game, "go")
   expect game.last_evening.log.bins.map(bin => patch_name(bin.patch)) == ["E2", "C3"]
+}
+
+const nothing_to_undo = "There's nothing to undo this morning."
+
+test "undo takes back one order after another, as far as the start of the morning" {
+  var game = Game.new(1)
+  expect say(edit game, "undo") == nothing_to_undo
+  for line in ["round bram 9-19 A1", "bin B4"] { _ = say(edit game, line) }
+  expect say(edit game, "undo") == """
+    Taken back.
+    Bins: E2 C3
+    A day costs £53: £47 in wages and £6 for bins. You have £150.
+    """
+  expect say(edit game, "undo") == """
+    Taken back.
+    Bram (£3 an hour; clears 4 scraps and 5 droppings from a patch)
+       9-11  B2 C1 D2 D3 C4 B4 B4 B3
+      15-19  B4 B4 C5 D5 E5 F4 F4 E3 D3 D3 C2 C1 B2 B3 B4
+    A day costs £41: £35 in wages and £6 for bins. You have £150.
+    """
+  expect say(edit game, "undo") == nothing_to_undo
+  expect game == Game.new(1)
+}
+
+test "undo brings back today's orders, and shows the whole plan after today clear" {
+  var game = Game.new(1)
+  for line in ["today rest ada", "round ada 11-12 C1", "today clear"] { _ = say(edit game, line) }
+  expect say(edit game, "undo") == """
+    Taken back.
+    Ada (£3 an hour; clears 12 scraps and 2 droppings from a patch)
+      10-11  B1 D1 D2 E2 F2 E3 E4 D4 B4 B3  (no time to reach E2 F2 E3 E4 D4 B4 B3)
+      11-12  C1
+      12-13  B1 D1 D2 E2 F2 E3 E4 D4 B4 B3  (no time to reach E2 F2 E3 E4 D4 B4 B3)
+    Ada, today only:
+      11-12  C1
+    Bram (£3 an hour; clears 4 scraps and 5 droppings from a patch)
+       9-11  B2 C1 D2 D3 C4 B4 B4 B3
+      15-19  B4 B4 C5 D5 E5 F4 F4 E3 D3 D3 C2 C1 B2 B3 B4
+    Cleo (£2 an hour; clears 5 scraps and 1 dropping from a patch)
+      13-17  E4 F5 F4 F3 F2 E2 E3 E4
+    Bins: E2 C3
+    Today costs £35: £29 in wages and £6 for bins. You have £150.
+    Other days cost £41.
+    """
+  expect say(edit game, "undo") == """
+    Taken back.
+    Ada (£3 an hour; clears 12 scraps and 2 droppings from a patch)
+      10-13  B1 D1 D2 E2 F2 E3 E4 D4 B4 B3
+    Ada, today only:
+      off all day
+    Today costs £32: £26 in wages and £6 for bins. You have £150.
+    Other days cost £41.
+    """
+  expect say(edit game, "undo") == """
+    Taken back.
+    Ada (£3 an hour; clears 12 scraps and 2 droppings from a patch)
+      10-13  B1 D1 D2 E2 F2 E3 E4 D4 B4 B3
+    A day costs £41: £35 in wages and £6 for bins. You have £150.
+    """
+}
+
+test "undo counts an order that changed nothing, but no refusal, mistake or look" {
+  var game = Game.new(1)
+  for line in ["today bin B4", "bin B4", "bin B4", "rest cleo 7-9", "bin Z9", "look A1"] {
+    _ = say(edit game, line)
+  }
+
+  expect say(edit game, "undo") == """
+    Taken back.
+    Cleo (£2 an hour; clears 5 scraps and 1 dropping from a patch)
+      13-17  E4 F5 F4 F3 F2 E2 E3 E4
+    A day costs £44: £35 in wages and £9 for bins. You have £150.
+    """
+  expect say(edit game, "undo") == """
+    Taken back.
+    Bins: E2 C3
+    Bins, today only: E2 C3 B4
+    Today costs £44: £35 in wages and £9 for bins. You have £150.
+    Other days cost £41.
+    """
+  expect say(edit game, "undo") == """
+    Taken back.
+    Bins: E2 C3
+    A day costs £41: £35 in wages and £6 for bins. You have £150.
+    """
+  expect last_answer(["today clear", "undo"]) == "Taken back.\n{last_answer(["plan"])}"
+}
+
+test "a bin that undo brings back is still the oldest" {
+  var game = Game.new(1)
+  for line in [each("unbin E2", "today unbin E2"), "undo"] { _ = say(edit game, line) }
+  expect say(edit game, "go") == last_answer(["go"])
+  expect game.last_evening.log.bins.map(bin => patch_name(bin.patch)) == ["E2", "C3"]
+}
+
+test "an order can't be taken back once its day has been played" {
+  order = each("rest ada", "today rest ada", "today clear")
+  expect last_answer([order, "go", "undo"]) == nothing_to_undo
 }
