@@ -46,6 +46,10 @@ pub fn reply(stall: Stall, to: Patch, offer: Int, reply: Reply) -> Text {
   }
 }
 
+pub fn refund(from: Pitch, pounds: Int) -> Text {
+  "{from.stall.trader} wheels the stall back to {patch_name(from.patch)}, and returns your £{pounds}."
+}
+
 table busyness_mark(busyness: Int) -> Str {
   0     => " "
   1..=2 => "."

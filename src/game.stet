@@ -33,10 +33,10 @@ pub type Refusal =
   | nothing_to_undo
 
 // Something that the keeper has done, and that `undo` can take back.
-pub type Act = order(Order) | clear_today
+pub type Act = order(Order) | clear_today | deal(from: Pitch, pounds: Size)
 
-// All that `undo` puts back.
-pub data Position { standing: Orders, for_today: Orders? }
+// All that `undo` puts back. The talks aren't here, since a trader doesn't forget what was said.
+pub data Position { standing: Orders, for_today: Orders?, market: Market, purse: Int where it >= 0 }
 
 pub data Step { act: Act, before: Position }
 
@@ -168,7 +168,9 @@ pub fn Game.is_today_different(self) -> Bool {
   @for_today is some(today) and not (today.crew == @standing.crew and today.has_bins_of(@standing))
 }
 
-pub fn Game.position(self) -> Position { Position { standing: @standing, for_today: @for_today } }
+pub fn Game.position(self) -> Position {
+  Position { standing: @standing, for_today: @for_today, market: @world.market, purse: @purse }
+}
 
 // Call this just before the act changes anything.
 fn Game.record(edit self, take act: Act) { @steps.push(Step { act, before: @position() }) }
@@ -279,6 +281,7 @@ pub fn Game.offer(edit self, stall: Stall, to: Patch, pounds: Size) -> Reply {
 
   reply = @talks[Int(stall)].answer(@lowest_compensation(pitch, to), pounds)
   if reply == :deal {
+    @record(:deal(pitch, pounds))
     @purse -= pounds
     @earlier_markets.push(@world.market)
     @world.market.move(stall, to)
@@ -292,6 +295,12 @@ pub fn Game.undo(edit self) -> Act {
   Step { act, before } = @steps.pop() else fail Refusal.nothing_to_undo
   @standing = before.standing
   @for_today = before.for_today
+  @purse = before.purse
+  if before.market != @world.market {
+    // A move back is a move like any other: the prices from before it still stand.
+    @earlier_markets.push(replace(edit @world.market, before.market))
+  }
+
   act
 }
 

@@ -127,6 +127,7 @@ fn undo(edit game: Game) -> Text {
   match act {
     :order(order) => "Taken back.\n{confirm(game, order)}"
     :clear_today => "Taken back.\n{plans.all_orders(game)}"
+    :deal(from, pounds) => "{dialogue.refund(from, pounds)}\n{plans.cost(game)}"
   }
 }
 

@@ -582,3 +582,114 @@ test "an order can't be taken back once its day has been played" {
   order = each("rest ada", "today rest ada", "today clear")
   expect last_answer([order, "go", "undo"]) == nothing_to_undo
 }
+
+test "undo takes back a deal, but the trader has still done talking" {
+  var game = Game.new(1)
+  map = say(edit game, "map")
+  _ = say(edit game, "offer bakery B1 16")
+  expect say(edit game, "undo") == """
+    Mrs Okafor wheels the stall back to C2, and returns your £16.
+    A day costs £41: £35 in wages and £6 for bins. You have £150.
+    """
+  expect say(edit game, "map") == map
+  expect say(edit game, "ask bakery B1") == "Mrs Okafor has done enough talking for today."
+  expect say(edit game, "undo") == nothing_to_undo
+}
+
+test "deals and orders are taken back in turn, even a deal for nothing" {
+  var game = Game.new(1)
+  stalls = say(edit game, "stalls")
+  for line in ["offer fruit A3 0", "today rest cleo", "offer bakery C4 18"] {
+    _ = say(edit game, line)
+  }
+
+  expect say(edit game, "undo") == """
+    Mrs Okafor wheels the stall back to C2, and returns your £18.
+    Today costs £33: £27 in wages and £6 for bins. You have £150.
+    Other days cost £41.
+    """
+  expect say(edit game, "undo") == """
+    Taken back.
+    Cleo (£2 an hour; clears 5 scraps and 1 dropping from a patch)
+      13-17  E4 F5 F4 F3 F2 E2 E3 E4
+    A day costs £41: £35 in wages and £6 for bins. You have £150.
+    """
+  expect say(edit game, "undo") == """
+    Old Tom wheels the stall back to C4, and returns your £0.
+    A day costs £41: £35 in wages and £6 for bins. You have £150.
+    """
+  expect say(edit game, "stalls") == stalls
+}
+
+test "undo passes over an insult, which isn't forgotten" {
+  var game = Game.new(1)
+  _ = say(edit game, "offer bakery B1 16")
+  expect say(edit game, "offer noodles A1 1").starts_with("Mr Lin is insulted")
+  expect say(edit game, "undo").starts_with("Mrs Okafor wheels the stall back to C2,")
+  expect say(edit game, "ask noodles A1") == "Mr Lin has done enough talking for today."
+  expect say(edit game, "undo") == nothing_to_undo
+
+  _ = say(edit game, "go")
+  expect say(edit game, "ask noodles A1").contains("And I haven't forgotten that offer.")
+}
+
+test "undo passes over a counter-offer, which stands" {
+  var game = Game.new(1)
+  _ = say(edit game, "bin A1")
+  expect say(edit game, "offer bakery B1 9").contains("Make it £14.")
+  expect say(edit game, "undo").starts_with("Taken back.\nBins: E2 C3\n")
+  expect say(edit game, "ask bakery B1").ends_with("offer bakery B1 14")
+  expect say(edit game, "offer bakery B1 9") == "Mrs Okafor turns away. \"Try me tomorrow.\""
+}
+
+test "the evening is as if the slips had never been made, and then nothing can be taken back" {
+  var game = Game.new(1)
+  for line in ["unbin E2", "offer bakery B1 16", "rest bram", "undo", "undo", "undo"] {
+    _ = say(edit game, line)
+  }
+
+  _ = say(edit game, "today rest ada")
+  evening = say(edit game, "go")
+  expect evening == last_answer(["today rest ada", "go"])
+  expect evening.contains("""
+    Scraps: 36 left over + 181 dropped = 57 swept + 121 eaten + 39 still lying.
+    Bins caught 46 at E2, 30 at C3 (full).
+    Flock: 16 pigeons.
+    The town paid £71, and the day cost £32.
+    """)
+  expect say(edit game, "undo") == nothing_to_undo
+  expect last_answer(["offer bakery B1 16", "go", "undo"]) == nothing_to_undo
+}
+
+test "a refused go leaves the morning's deals there to undo" {
+  var game = Game.new(1)
+  _ = say(edit game, "offer bakery B1 120")
+  expect say(edit game, "go").starts_with("That would cost £41, and you have only £30.")
+  expect say(edit game, "undo") == """
+    Mrs Okafor wheels the stall back to C2, and returns your £120.
+    A day costs £41: £35 in wages and £6 for bins. You have £150.
+    """
+  expect say(edit game, "undo") == nothing_to_undo
+}
+
+test "a price that a move lowered stands for the morning, though the move is taken back" {
+  var game = Game.new(1)
+  expect say(edit game, "ask bakery C3").ends_with("offer bakery C3 16")
+  _ = say(edit game, "offer fruit A3 0")
+  expect say(edit game, "ask bakery C3").ends_with("offer bakery C3 10")
+  _ = say(edit game, "undo")
+  expect say(edit game, "ask bakery C3").ends_with("offer bakery C3 10")
+  expect say(edit game, "offer bakery C3 10").contains("shakes on £10,")
+}
+
+test "a price stands when undo frees its patch again" {
+  var game = Game.new(1)
+  expect say(edit game, "ask noodles F3").ends_with("offer noodles F3 0")
+  for line in ["offer fruit G3 10", "offer bakery F3 40"] {
+    expect say(edit game, line).contains("shakes on")
+  }
+
+  expect say(edit game, "ask noodles F3") == "There's no room for a stall at F3."
+  _ = say(edit game, "undo")
+  expect say(edit game, "offer noodles F3 0").contains("shakes on £0,")
+}
