@@ -18,6 +18,7 @@ type Move =
   | bin(Patch)
   | unbin(Patch)
   | offer(Stall, Patch, pounds: u8)
+  | undo
   | go
 
 fn typed(move: Move) -> Text {
@@ -27,6 +28,7 @@ fn typed(move: Move) -> Text {
     :bin(patch) => "bin {patch_name(patch)}"
     :unbin(patch) => "unbin {patch_name(patch)}"
     :offer(stall, to, pounds) => "offer {stall.name} {patch_name(to)} {pounds}"
+    :undo => "undo"
     :go => "go"
   }
 }
@@ -93,6 +95,7 @@ test "looking is free, and so is a mistake" (
     "help",
     "ask {stall.name} {patch_name(patch)}",
     "watch {noise}",
+    "undo ?{noise}",
     "?{noise}",
     "round ada 9-12 A1 ?{noise}",
     "today ?{noise}",
@@ -168,17 +171,27 @@ fn number_after(text: Str, words: Str) -> Int {
 
 const digits = ascii_set("0123456789")
 
+// Whether this well formed line was an order that was accepted, or an offer that made a deal.
+fn is_accepted(line: Str, answer: Str) -> Bool {
+  if line.starts_with("offer") { return answer.contains("shakes on") }
+  line != "go" and line != "undo" and not is_refusal(answer)
+}
+
 test "whatever the orders, I pay what I was told" (seed: Int, moves: List<Move>) {
   set_time_limit(120s)
   var game = Game.new(seed), purse = 150
   var wages = [[0; 24]; 3], bins = Set.of(["E2", "C3"].map(square.at))
+  var earlier = List<([[Int; 24]; 3], Set<Patch>, Int)>()  // from before each order or deal
   rest_everyone(edit game)
   for move in moves + [Move.go] {
+    if move == :undo and earlier.is_empty() and game.day() == 1 { continue }  // The rests stay.
+
     cost = wages.sum(hours => hours.sum()) + 3 * bins.size
     plan = respond(edit game, "plan").text
     expect number_after(plan, "A day costs £") == cost and number_after(plan, "You have £") == purse
 
     answer = respond(edit game, typed(move))
+    if is_accepted(typed(move), answer.text) { earlier.push((wages, bins, purse)) }
     match move {
       :round(sweeper, one, other, _, _, _) => for hour in min(one, other)..=max(one, other) {
         wages[Int(sweeper)][hour] = if sweeper == :cleo { 2 } else { 3 }
@@ -187,10 +200,17 @@ test "whatever the orders, I pay what I was told" (seed: Int, moves: List<Move>)
       :bin(patch) => _ = bins.add(patch)
       :unbin(patch) => _ = bins.swap_remove(patch)
       :offer(_, _, pounds) => if answer.text.contains("shakes on £{pounds},") { purse -= pounds }
+      :undo => if earlier.pop() is some(was) {
+        expect was.2 == purse or number_after(answer.text, "returns your £") == was.2 - purse
+        wages = was.0
+        bins = was.1
+        purse = was.2
+      }
       :go if cost > purse => expect answer.text.starts_with("That would cost £{cost},")
       :go => {
         expect number_after(answer.text, "the day cost £") == cost
         purse += number_after(answer.text, "The town paid £") - cost
+        earlier.clear()
       }
     }
 
@@ -224,11 +244,22 @@ test "a trader takes the price that they've just named" (
 }
 
 type Bid { stall: Stall, patch: Patch, pounds: Int where 0 <= it <= 40 }
+type Dealing = bid(Bid) | undo
 
-test "a trader takes any price that they've named that morning" (seed: Int, bids: List<Bid>) {
+fn dealing_line(dealing: Dealing) -> Text {
+  match dealing {
+    :bid(bid) => typed(:offer(bid.stall, bid.patch, u8(bid.pounds)))
+    :undo => "undo"
+  }
+}
+
+test "a trader takes any price that they've named that morning" (
+  seed: Int,
+  dealings: List<Dealing>,
+) {
   set_time_limit(120s)
   var game = Game.new(seed), named = Set<(Stall, Patch, Int)>()
-  for bid in bids {
+  for dealing in dealings {
     for stall in Stall.all {
       for patch in square.patches {
         move = "{stall.name} {patch_name(patch)}"
@@ -238,8 +269,8 @@ test "a trader takes any price that they've named that morning" (seed: Int, bids
       }
     }
 
-    reply = respond(edit game, typed(:offer(bid.stall, bid.patch, u8(bid.pounds)))).text
-    if reply.contains("Make it") {
+    reply = respond(edit game, dealing_line(dealing)).text
+    if dealing is :bid(bid) and reply.contains("Make it") {
       named.add((bid.stall, bid.patch, number_after(reply, "Make it £")))
     }
   }
@@ -358,6 +389,57 @@ test "an order for today does what it would without that word, and is gone next 
 
     expect game.todays_orders() == game.standing
   }
+}
+
+type Turn = order(Step) | dealing(Dealing) | undo | go
+
+fn turn_line(turn: Turn) -> Text {
+  match turn {
+    :order(step) => step_line(step)
+    :dealing(dealing) => dealing_line(dealing)
+    :undo => "undo"
+    :go => "go"
+  }
+}
+
+// Types undo, and checks it against a copy of the game from before the slip.
+fn expect_undone(edit game: Game, before: Game) {
+  talks = Stall.all.map(stall => copy game.talks_with(stall))
+  was_order = game.world.market == before.world.market
+  expect respond(edit game, "undo").text.starts_with("Taken back.\n") == was_order
+  expect game.standing == before.standing and game.todays_orders() == before.todays_orders()
+  expect game.world == before.world and game.purse == before.purse
+  expect Stall.all.map(stall => copy game.talks_with(stall)) == talks
+
+  var with_slip = copy game, without_it = copy before
+  expect respond(edit with_slip, "go") == respond(edit without_it, "go")
+  expect with_slip.world == without_it.world and with_slip.last_evening == without_it.last_evening
+}
+
+test "undo goes back to before each of this morning's orders and deals, and no further" (
+  seed: Int,
+  turns: List<Turn>,
+  is_short_of_money: Bool,
+) {
+  set_time_limit(120s)
+  var game = Game.new(seed), earlier = List<Game>()
+  first: List<Text> = if is_short_of_money { ["offer bakery B1 110"] } else { [] }
+  for line in first + turns.map(turn_line) {
+    if line == "undo" and earlier.pop() is some(before) {
+      expect_undone(edit game, before)
+      continue
+    }
+
+    before = copy game
+    answer = respond(edit game, line)
+    expect line != "undo" or (answer.text.starts_with("There's nothing") and game == before)
+    if game.day() != before.day() { earlier.clear() }
+    if is_accepted(line, answer.text) { earlier.push(before) }
+    if answer.is_last { return }
+  }
+
+  while earlier.pop() is some(before) { expect_undone(edit game, before) }
+  expect respond(edit game, "undo").text == "There's nothing to undo this morning."
 }
 
 test "the sweepers walk the route that I was shown" (

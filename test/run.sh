@@ -60,6 +60,20 @@ grep -q '^=== Evening of day 1 ===$' out
 test "$(awk '$1 == 7 { printf "%s ", $2 }' out)" = 'G1 A1 '
 grep -q "^Ada's visits     1 " out
 
+# A long morning can all be taken back, even one that began with a million stops.
+{
+  printf 'round ada 7-19'; repeat 500000 ' A1 G5'
+  printf '\n'; repeat 100 'today rest cleo\n'; printf 'rest ada\n'
+  repeat 50000 'bin A1\nunbin A1\n'
+  repeat 100103 'undo\n'
+  printf 'go\n'
+} > long
+"$PROGRAM" --seed 1 < long > out
+test "$(grep -c '^Taken back' out)" = 100102
+test "$(grep -c "^There's nothing to undo" out)" = 1
+printf 'go\n' | "$PROGRAM" --seed 1 | sed -n '/^=== Evening/,$p' > first
+sed -n '/^=== Evening/,$p' out | cmp - first
+
 # A seed has to be a number.
 status=0
 "$PROGRAM" --seed soon < /dev/null 2> err || status=$?
