@@ -55,8 +55,8 @@ pub fn Orders.add(edit self, order: Order) {
   claim @is_after(old self, order)
 
   match order {
-    :round(sweeper, span, stops) => @crew.rota(sweeper).assign(span, stops)
-    :rest(sweeper, span) => @crew.rota(sweeper).assign(span, [])
+    :round(sweeper, span, stops) => @crew.assign(sweeper, span, stops)
+    :rest(sweeper, span) => @crew.assign(sweeper, span, [])
     :place_bin(patch) => @bins.push_unique(patch)
     :remove_bin(patch) => @bins.retain(bin => bin != patch)
   }

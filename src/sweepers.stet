@@ -70,11 +70,16 @@ pub fn during(route: [Patch?], hour: Hour) -> [Patch?] {
   route[first..first + quarters]
 }
 
-pub type Crew { rotas: [Rota; Sweeper.all.size] }
+// A copy of the crew shares each rota until it's changed.
+pub type Crew { rotas: [Frozen<Rota>; Sweeper.all.size] }
 
-pub fn Crew.new() -> Crew { Crew { rotas: [Rota.new(); Sweeper.all.size] } }
+pub fn Crew.new() -> Crew { Crew { rotas: [Frozen.of(Rota.new()); Sweeper.all.size] } }
 
-pub fn Crew.rota(self, sweeper: Sweeper) -> edit Rota { @rotas[Int(sweeper)] }
+pub fn Crew.rota(self, sweeper: Sweeper) -> read Rota { @rotas[Int(sweeper)].value }
+
+pub fn Crew.assign(edit self, sweeper: Sweeper, span: Span, stops: [Patch]) {
+  @rotas[Int(sweeper)].edit_value(rota => rota.assign(span, stops))
+}
 
 // A route for each sweeper.
 pub fn Crew.routes(self) -> List<List<Patch?>> {
