@@ -73,6 +73,8 @@ pub type Game {
   claim every method {
     @last_evening.day != old @last_evening.day or @has_kept_prices_of(old self)
   }
+  // A trader who has made a deal has done talking, so undo never moves one who still names prices.
+  claim every step in @steps { @has_same_talkers_as(step.before.market) }
   // A new day's weather and firmness come from the seed alone, and then stand until it has passed.
   claim every method {
     @seed == old @seed
@@ -119,26 +121,31 @@ pub spec fn Game.is_undisturbed_since(self, before: Game) -> Bool {
     and @world.droppings == before.world.droppings
 }
 
-// Whether this move is off until tomorrow, as its trader has done talking, or one who has is there.
-pub spec fn Game.is_ruled_out(self, stall: Stall, to: Patch) -> Bool {
-  @talks[Int(stall)].stage == :finished or any pitch in @world.market.pitches {
-    pitch.patch == to and @talks[Int(pitch.stall)].stage == :finished
+// Whether each trader who's still talking has the same pitch in that market.
+pub spec fn Game.has_same_talkers_as(self, market: Market) -> Bool {
+  every stall: Stall {
+    @talks[Int(stall)].stage == :finished or @world.market.pitch_of(stall) == market.pitch_of(stall)
   }
 }
 
-// Whether each move that had a price still has one that's no higher, or else is off for good today.
-pub spec fn Game.has_kept_prices_of(self, before: Game) -> Bool {
-  every stall: Stall, to: Patch {
-    if before.is_ruled_out(stall, to) { @is_ruled_out(stall, to) }
+// Whether this sum meets the trader's price, by some layout of this morning's with the patch free.
+pub spec fn Game.has_promised(self, pitch: Pitch, to: Patch, pounds: Int) -> Bool {
+  any market in @earlier_markets + [@world.market] {
+    owed = haggling.compensation(market, @world.droppings, pitch, to)
+    market.is_free(to) and @talks[Int(pitch.stall)].is_met_by(owed, pounds)
   }
-    and every stall: Stall, to: Patch {
-      if before.open_talks(stall, to) returns pitch and not @is_ruled_out(stall, to) {
-        @open_talks(stall, to) returns pitch_now
-          and pitch_now == pitch
-          and if before.asking_price(pitch, to) returns was
-              and @asking_price(pitch, to) returns now {
-                now <= was
-              }
+}
+
+// Whether no trader has begun talking again, and each who's still talking has kept every promise,
+// even for a patch that's taken just now, since undo may free it.
+pub spec fn Game.has_kept_prices_of(self, before: Game) -> Bool {
+  @has_same_talkers_as(before.world.market)
+    and every stall: Stall {
+      if before.talks[Int(stall)].stage == :finished { @talks[Int(stall)].stage == :finished }
+    }
+    and every pitch: Pitch, to: Patch, pounds: Int {
+      if @talks[Int(pitch.stall)].stage != :finished and before.has_promised(pitch, to, pounds) {
+        @has_promised(pitch, to, pounds)
       }
     }
 }
@@ -249,6 +256,11 @@ fn Game.lowest_compensation(self, pitch: Pitch, to: Patch) -> Size {
 }
 
 pub fn Game.asking_price(self, pitch: Pitch, to: Patch) -> Int {
+  // The price of a free patch is the least that has been promised for it.
+  claim if @world.market.is_free(to) {
+    every pounds: Int { @has_promised(pitch, to, pounds) == (result <= pounds) }
+  }
+
   @talks_with(pitch.stall).asking(@lowest_compensation(pitch, to))
 }
 

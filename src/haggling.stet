@@ -80,6 +80,12 @@ pub fn Talks.next_day(edit self, firmness: Firmness) { self = Talks { firmness, 
 
 fn Talks.least(self, compensation: Size) -> Int { (compensation + @grudge) * @firmness / 100 }
 
+// Whether this sum meets the price that the trader would name.
+pub spec fn Talks.is_met_by(self, compensation: Int, pounds: Int) -> Bool {
+  full = compensation + @grudge
+  pounds >= if @stage == :fresh { full } else { (full + full * @firmness / 100) / 2 }
+}
+
 // The price that the trader names. After one offer, they come halfway down to their least.
 pub fn Talks.asking(self, compensation: Size) -> Int {
   full = compensation + @grudge

@@ -155,22 +155,22 @@ pub fn respond(edit game: Game, line: Str) -> Answer uses nothing {
   claim game.is_undisturbed_since(old game)
     or (commands.parse(line) returns :go and game.is_a_day_after(old game))
 
-  // Only an order without `today` changes the standing orders.
+  // Apart from `undo`, only an order without `today` changes the standing orders.
   claim if commands.parse(line) returns :give(order) {
     game.standing.is_after(old game.standing, order)
   } else {
-    game.standing == old game.standing
+    game.standing == old game.standing or commands.parse(line) returns :undo
   }
 
-  // With that word or without, an order does the same to today's orders. Apart from `today clear`,
-  // nothing else changes them until they've been played.
+  // With that word or without, an order does the same to today's orders. Apart from `today clear`
+  // and `undo`, nothing else changes them until they've been played.
   claim if commands.parse(line) returns :give(order) | :give_for_today(order) {
     game.todays_orders().is_after((old game).todays_orders(), order)
   } else if commands.parse(line) returns :clear_today
       or game.last_evening.day != old game.last_evening.day {
     game.todays_orders() == game.standing
   } else {
-    game.todays_orders() == (old game).todays_orders()
+    game.todays_orders() == (old game).todays_orders() or commands.parse(line) returns :undo
   }
 
   claim game.last_evening.day == old game.last_evening.day
@@ -181,7 +181,7 @@ pub fn respond(edit game: Game, line: Str) -> Answer uses nothing {
 
   // Apart from a day's own cost, the keeper pays only the sum that was typed in an offer.
   claim game.purse == old game.purse
-    or commands.parse(line) returns :go
+    or commands.parse(line) returns :go | :undo
     or (commands.parse(line) returns :offer(_, _, pounds) and game.purse == old game.purse - pounds)
 
   command = commands.parse(line) catch mistake { return Answer { text: mistake.advice } }
