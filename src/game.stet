@@ -73,6 +73,10 @@ pub type Game {
   claim every method {
     @last_evening.day != old @last_evening.day or @has_kept_prices_of(old self)
   }
+  // Nothing can be taken back once its day has been played.
+  claim every method {
+    @last_evening.day == old @last_evening.day or @steps.is_empty()
+  }
   // A trader who has made a deal has done talking, so undo never moves one who still names prices.
   claim every step in @steps { @has_same_talkers_as(step.before.market) }
   // A new day's weather and firmness come from the seed alone, and then stand until it has passed.
@@ -86,6 +90,8 @@ pub type Game {
   }
 
 pub fn Game.new(seed: Int) -> Game uses nothing {
+  claim result.steps.is_empty()
+
   var rng = random.stream(seed, 0), world = World.new(edit rng), log = DayLog {}
   var standing = Orders.new()
   for (sweeper, from, until, stops) in inherited_rounds {
@@ -114,11 +120,12 @@ pub fn Game.day(self) -> Int { @last_evening.day + 1 }
 
 pub fn Game.ending(self) -> Ending? { contract.ending(@last_evening.day, @warnings) }
 
-// Whether the birds, with all that they expect, and the mess on the ground are just as they were.
+// Whether the birds, with all that they expect, and all the rubbish and mess are as they were.
 pub spec fn Game.is_undisturbed_since(self, before: Game) -> Bool {
   identical(@world.flock, before.world.flock)
     and @world.ground == before.world.ground
     and @world.droppings == before.world.droppings
+    and @world.bins == before.world.bins
 }
 
 // Whether each trader who's still talking has the same pitch in that market.
@@ -168,6 +175,39 @@ pub spec fn Game.is_a_day_after(self, before: Game) -> Bool {
     and @world.flock.has_learned_only_by_eating(before.world.flock)
 }
 
+// Whether the orders, the stalls and the purse are just those.
+pub spec fn Game.is_at(self, position: Position) -> Bool {
+  @standing == position.standing
+    and @for_today == position.for_today
+    and @world.market == position.market
+    and @purse == position.purse
+}
+
+// Whether there's one more step than `before` had, which has this act and leads back to `before`.
+pub spec fn Game.has_recorded(self, before: Game, act: Act) -> Bool {
+  @steps.last() is some(step)
+    and @steps == before.steps + [step]
+    and step.act == act
+    and before.is_at(step.before)
+}
+
+// Whether the last of `before`'s steps has been taken back, and no trader has forgotten anything.
+pub spec fn Game.has_undone(self, before: Game) -> Bool {
+  before.steps.last() is some(step)
+    and before.steps == @steps + [step]
+    and @is_at(step.before)
+    and @talks == before.talks
+}
+
+// Whether the steps, and all that undo puts back, are as they were.
+pub spec fn Game.has_taken_no_step_since(self, before: Game) -> Bool {
+  @steps == before.steps
+    and @standing == before.standing
+    and @for_today == before.for_today
+    and @world.market == before.world.market
+    and @purse == before.purse
+}
+
 // The orders that `go` will charge for and play.
 pub fn Game.todays_orders(self) -> read Orders { @for_today else @standing }
 
@@ -175,7 +215,7 @@ pub fn Game.is_today_different(self) -> Bool {
   @for_today is some(today) and not (today.crew == @standing.crew and today.has_bins_of(@standing))
 }
 
-pub fn Game.position(self) -> Position {
+fn Game.position(self) -> Position {
   Position { standing: @standing, for_today: @for_today, market: @world.market, purse: @purse }
 }
 
@@ -201,6 +241,7 @@ pub fn Game.obey(edit self, order: Order) {
     == ((old @standing).is_as_asked(order) and (old self).todays_orders().is_as_asked(order))
   claim @standing.is_after(old @standing, order)
   claim @todays_orders().is_after((old self).todays_orders(), order)
+  claim if succeeds { @has_recorded(old self, :order(order)) }
 
   if objection(@standing, order) is some(refusal)
       and objection(@todays_orders(), order) is not none {
@@ -219,6 +260,7 @@ pub fn Game.obey_for_today(edit self, order: Order) {
   // It does to today's orders just what `obey` does, and nothing to anything else.
   claim @todays_orders().is_after((old self).todays_orders(), order)
   claim identical(self, Game { ..old self, for_today: @for_today, steps: @steps })
+  claim if succeeds { @has_recorded(old self, :order(order)) }
 
   if objection(@todays_orders(), order) is some(refusal) { fail refusal }
 
@@ -231,6 +273,7 @@ pub fn Game.obey_for_today(edit self, order: Order) {
 pub fn Game.clear_today(edit self) {
   claim @todays_orders() == @standing
   claim identical(self, Game { ..old self, for_today: @for_today, steps: @steps })
+  claim @has_recorded(old self, :clear_today)
 
   @record(:clear_today)
   @for_today = none
@@ -277,6 +320,14 @@ pub fn Game.offer(edit self, stall: Stall, to: Patch, pounds: Size) -> Reply {
 
   claim if fails { identical(self, old self) }
 
+  // Only a deal can be taken back, and its step has the old pitch and the sum that was paid.
+  claim if succeeds and result == :deal {
+    (old @world.market).pitch_of(stall) is some(from)
+      and @has_recorded(old self, :deal(from, pounds))
+  } else {
+    @has_taken_no_step_since(old self)
+  }
+
   // The price that `ask` names is always accepted, from a keeper who has the money.
   claim if (old self).open_talks(stall, to) returns pitch
       and (old self).asking_price(pitch, to) <= pounds <= old @purse {
@@ -304,6 +355,10 @@ pub fn Game.offer(edit self, stall: Stall, to: Patch, pounds: Size) -> Reply {
 
 // Takes back this morning's last step, and returns what it was.
 pub fn Game.undo(edit self) -> Act {
+  claim fails == (old @steps).is_empty()
+  claim if fails { identical(self, old self) }
+  claim if succeeds { @has_undone(old self) and (old @steps).last()?.act == result }
+
   Step { act, before } = @steps.pop() else fail Refusal.nothing_to_undo
   @standing = before.standing
   @for_today = before.for_today
@@ -314,6 +369,18 @@ pub fn Game.undo(edit self) -> Act {
   }
 
   act
+}
+
+// What a day in this square would bring. Only a claim on `play_day` uses it.
+fn foreseen(
+  take place: World,
+  given: Orders,
+  conditions: Conditions,
+  seed: Int,
+  day: Int,
+) -> DayLog {
+  var rng = random.stream(seed, day)
+  place.run_day(given, conditions, edit rng)
 }
 
 pub fn Game.play_day(edit self) {
@@ -335,6 +402,12 @@ pub fn Game.play_day(edit self) {
   // Today's orders are the ones that are played, and tomorrow's begin as the standing orders.
   claim if succeeds { @last_evening.log.has_followed((old self).todays_orders()) }
   claim if succeeds { @standing == old @standing and @todays_orders() == @standing }
+
+  // The day owes nothing to the talks, the earlier prices or anything that was taken back.
+  claim if succeeds {
+    @last_evening.log
+      == foreseen(old @world, (old self).todays_orders(), old @conditions, @seed, (old self).day())
+  }
 
   // Warnings count the days running that have had 60 complaints or more.
   claim if succeeds {

@@ -154,6 +154,7 @@ pub fn respond(edit game: Game, line: Str) -> Answer uses nothing {
   // Only `go` changes a bird or the mess, and then by just one day.
   claim game.is_undisturbed_since(old game)
     or (commands.parse(line) returns :go and game.is_a_day_after(old game))
+  claim game.last_evening.day == old game.last_evening.day or commands.parse(line) returns :go
 
   // Apart from `undo`, only an order without `today` changes the standing orders.
   claim if commands.parse(line) returns :give(order) {
@@ -176,10 +177,30 @@ pub fn respond(edit game: Game, line: Str) -> Answer uses nothing {
   claim game.last_evening.day == old game.last_evening.day
     or game.last_evening.log.has_followed((old game).todays_orders())
 
-  // No other line takes back a price that a trader has named.
+  // Each order that's accepted and each deal is a step, and `undo` takes back the last. No other
+  // line of the morning's touches the steps, or anything that `undo` would put back.
+  claim if commands.parse(line) returns command {
+    match command {
+      :give(order) | :give_for_today(order) => game.has_recorded(old game, :order(order))
+        or (identical(game, old game) and game.todays_orders().is_as_asked(order))
+      :clear_today => game.has_recorded(old game, :clear_today)
+      :offer(stall, _, pounds) => game.has_taken_no_step_since(old game)
+        or ((old game.world.market).pitch_of(stall) is some(from)
+          and game.has_recorded(old game, :deal(from, pounds)))
+      :undo => if (old game.steps).is_empty() {
+        identical(game, old game)
+      } else {
+        game.has_undone(old game)
+      }
+      :go => identical(game, old game) or (game.is_a_day_after(old game) and game.steps.is_empty())
+      :show(_) | :quit => identical(game, old game)
+    }
+  }
+
+  // No line but `go` takes back a price that a trader has named.
   claim game.has_kept_prices_of(old game) or commands.parse(line) returns :go
 
-  // Apart from a day's own cost, the keeper pays only the sum that was typed in an offer.
+  // Apart from a day's own cost and a refund, the purse only pays the sum that an offer named.
   claim game.purse == old game.purse
     or commands.parse(line) returns :go | :undo
     or (commands.parse(line) returns :offer(_, _, pounds) and game.purse == old game.purse - pounds)
