@@ -95,6 +95,10 @@ test "a price is the lowest that it has been that morning while the patch was fr
       free = square.patches.filter(patch => game.world.market.is_free(patch))
       expect game.offer(pitch.stall, free[rng.below(free.size)], 10_000) == :deal
       expect_lowest_prices(game, edit lowest)
+      while rng.chance(0.3) and not game.steps.is_empty() {
+        _ = game.undo()
+        expect_lowest_prices(game, edit lowest)
+      }
     }
 
     game.play_day()
