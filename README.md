@@ -35,6 +35,10 @@ each sweeper will be in every quarter of an hour. Put `today` before `round`, `r
 `unbin` to give that order for one day only, as in `today round bram 10-11 C1`, and type
 `today clear` to go back to the standing orders.
 
+After a slip, `undo` takes back this morning's last order or deal, and typing it again takes back
+the one before. A trader returns your money and wheels the stall back, but has done talking
+for the day.
+
 ## What's proved
 
 **Scraps**
@@ -58,10 +62,20 @@ each sweeper will be in every quarter of an hour. Put `today` before `round`, `r
   it changes the standing orders. A round or a rest replaces just that sweeper's hours. An order is
   refused just when it's a `bin` or `unbin` that would change nothing.
 - Today's orders go back to the standing ones at `today clear` and when a day has been played. No
-  other line but an order changes them.
+  other line but an order or `undo` changes them.
 - A day is charged for and played with today's orders: it has just their bins, and in each quarter
   of an hour the sweepers sweep just the patches on their routes. Working out a route from the
   rounds, that `route` prints those routes, and which differences `plan` shows, are only tested.
+
+**Taking back a slip**
+- Each accepted order, each `today clear` and each deal can be taken back, and nothing else can.
+  `undo` takes back the last that still stands, and puts the standing orders, today's orders, the
+  stalls and the purse just as they were before it. With none left, it changes nothing.
+- It changes nothing that a trader has heard or resented, and raises no price.
+- What happens in a day follows from just the square, today's orders, the day's conditions and the
+  seed, so a slip that was taken back plays no part in it. That the printed evening is the same is
+  only tested.
+- Once a day has been played there's nothing to take back. A refused `go` leaves it all there.
 
 **Choices**
 - Each time that the flock moves, each pigeon has one turn. It only sets off for a perch that it
@@ -85,10 +99,11 @@ each sweeper will be in every quarter of an hour. Put `today` before `round`, `r
   £25 for pleased guests. Warnings count the days running with 60 complaints or more. Adding up the
   wages and rent, counting the complaints and judging an occasion are only tested.
 - A trader who's still talking accepts their asking price for a free patch if you have the money,
-  and no line but `go` raises that price. A counter-offer becomes the asking price. That the full
-  price is the lowest of the morning, and is worked out afresh the next day, is only tested.
+  and no line but `go` raises that price, even if the patch is taken and then freed again. A
+  counter-offer becomes the asking price. That the full price is the lowest of the morning, and is
+  worked out afresh the next day, is only tested.
 - A deal costs just what you offered, and an offer that is turned down takes nothing from the purse.
-  No line but an offer or `go` changes the purse.
+  No line but an offer, `undo` or `go` changes the purse.
 - An order, offer or day that the game refuses changes nothing, and nor does looking at things or a
   line that isn't understood. No two stalls share a patch.
 
