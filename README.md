@@ -41,20 +41,24 @@ for the day.
 
 ## What's proved
 
+The proofs cover the game's rules, and not the reading of a line or the text that's printed. That
+your `offer` goes to the trader and patch that you typed, and that your `go` always tries to open
+the market, are only tested.
+
 **Scraps**
 - What the bins catch in a day, plus what falls on the ground, is just what the customers threw
   away. That's a count for the whole square. Which bin or patch gets a piece is only tested.
 - On each patch, and in the evening's total, the scraps that were left over or dropped equal those
   that are swept, eaten or still lying. Each day opens with as many as were lying the night before.
 - What a patch counts as eaten is just what the birds' diaries have for it. It counts nothing as
-  swept unless the day's log has a sweeper there. How much a sweeper clears is only tested.
+  swept unless a sweeper was there that day.
 - A pigeon that feeds gains just the crumbs that its patch loses, and leaves the wrappers. It fouls
   only the patch that it's perched over, and droppings lie only beneath perches.
 
 **A patch's hours**
-- In the record that `look` prints, each hour's scraps balance, and a patch's twelve hours add up to
-  its count in the evening's report. Its complaints add up to the report's, by patch and by hour.
-  No line but `go` changes that record. That each figure is under the right hour, and the rows for
+- In the record behind `look`, each hour's scraps balance, and a patch's twelve hours add up to its
+  count in the evening's report. Its complaints add up to the report's, by patch and by hour. No
+  line but `go` changes that record. That each figure is under the right hour, and the rows for
   droppings, mess and visits, are only tested.
 
 **Today's orders**
@@ -63,18 +67,18 @@ for the day.
   refused just when it's a `bin` or `unbin` that would change nothing.
 - Today's orders go back to the standing ones at `today clear` and when a day has been played. No
   other line but an order or `undo` changes them.
-- A day is charged for and played with today's orders: it has just their bins, and in each quarter
-  of an hour the sweepers sweep just the patches on their routes. Working out a route from the
-  rounds, that `route` prints those routes, and which differences `plan` shows, are only tested.
+- A day is charged for and played with today's orders. It has just their bins, and in each quarter
+  of an hour, scraps are swept only where the routes put a sweeper. Working out the routes, how much
+  is swept, scrubbing droppings and emptying bins are only tested.
 
 **Taking back a slip**
 - Each accepted order, each `today clear` and each deal can be taken back, and nothing else can.
   `undo` takes back the last that still stands, and puts the standing orders, today's orders, the
   stalls and the purse just as they were before it. With none left, it changes nothing.
 - It changes nothing that a trader has heard or resented, and raises no price.
-- What happens in a day follows from just the square, today's orders, the day's conditions and the
-  seed, so a slip that was taken back plays no part in it. That the printed evening is the same is
-  only tested.
+- A slip that was taken back plays no part in the day's scraps, droppings or complaints. They follow
+  from just the square, today's orders, the date, the weather and the seed. That the rest of the
+  evening is the same is only tested.
 - Once a day has been played there's nothing to take back. A refused `go` leaves it all there.
 
 **Choices**
@@ -87,7 +91,7 @@ for the day.
   new perch only by flying over it, are only tested.
 
 **Habits**
-- No line but `go` changes a bird or the mess, not even an offer that moves a stall.
+- No line but `go` changes a bird, a scrap or a dropping, not even an offer that moves a stall.
 - A disappointment takes at most a fifth of one memory, and the flock's night at most a 25th of
   each. A whole `go` leaves every bird that stays at least three quarters of every memory.
 - A bird only grows surer of a place and hour by eating there and then itself, and a newcomer
@@ -98,24 +102,25 @@ for the day.
   otherwise takes just that cost. It pays £80 less the complaints, or nothing if there are more, and
   £25 for pleased guests. Warnings count the days running with 60 complaints or more. Adding up the
   wages and rent, counting the complaints and judging an occasion are only tested.
-- A trader who's still talking accepts their asking price for a free patch if you have the money,
-  and no line but `go` raises that price, even if the patch is taken and then freed again. A
-  counter-offer becomes the asking price. That the full price is the lowest of the morning, and is
-  worked out afresh the next day, is only tested.
+- Whenever a trader will discuss a patch, they accept their asking price if you have the money. A
+  counter-offer becomes the asking price. No line but `go` raises it, even if the patch is taken and
+  then freed again. That a trader who's still talking will discuss every free patch is only tested.
+  So is working out the price, as the lowest of the morning and afresh each day.
 - A deal costs just what you offered, and an offer that is turned down takes nothing from the purse.
   No line but an offer, `undo` or `go` changes the purse.
-- An order, offer or day that the game refuses changes nothing, and nor does looking at things or a
-  line that isn't understood. No two stalls share a patch.
+- Nothing is changed by looking at things, by a line that isn't understood, or by an order, offer or
+  day that isn't allowed, such as one that you can't afford. An offer that a trader hears and turns
+  down still counts.
+- No two stalls share a patch.
 
 **Weather and traders**
 - After the first day, each day's weather and each trader's firmness are drawn from just the seed
   and the day's number. On any day, no order or offer changes them. Firmness is from 60% to 100%.
   The odds, and that they vary, are only tested.
 
-The proofs begin once a line has been read as a command, and stop short of the text that's printed.
-They're about calls that return: arithmetic and indexes that aren't proved safe are checked at run
-time. The compiler also checks that starting a game and answering a line use no clock, file or
-fresh random number.
+It isn't proved that the game never stops with an error: arithmetic and indexes that aren't proved
+safe are checked as it runs. The compiler also checks that starting a game and answering a line use
+no clock, file or fresh random number.
 
 ## What's only tested
 
