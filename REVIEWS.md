@@ -10,7 +10,7 @@
   `look` and every bird's diary against the evening. 59 of the games were played again without
   their slips, and printed the same evenings.
 - The bakery, fruit and noodles on every free patch, with 15 seeds each. The flock ate there within
-  nine days in all but 7 of 1,080 games, and those 7 ended in dismissal before it had.
+  ten days in all 1,080 games, and on the first day in 803.
 - Odd numbers, hours, spaces, line ends and seeds, unreadable input, and the game piped into itself.
 - A round of five million stops (3 s), and a morning of 300,000 orders all taken back (under 1 s).
 
