@@ -41,9 +41,9 @@ for the day.
 
 ## What's proved
 
-The proofs cover the game's rules, and not the reading of a line or the text that's printed. That
-your `offer` goes to the trader and patch that you typed, and that your `go` always tries to open
-the market, are only tested.
+The rules below are proved of the game itself. Reading your line and printing the reply are only
+tested. So is passing on an `offer` with the trader and patch that you typed, and that every `go`
+tries to open the market.
 
 **Scraps**
 - What the bins catch in a day, plus what falls on the ground, is just what the customers threw
