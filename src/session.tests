@@ -693,3 +693,30 @@ test "a price stands when undo frees its patch again" {
   _ = say(edit game, "undo")
   expect say(edit game, "offer noodles F3 0").contains("shakes on £0,")
 }
+
+test "an order for one hour leaves the later hours of the round as they were" {
+  var game = Game.new(1)
+  route = say(edit game, "route")
+  expect say(edit game, "today round bram 16-17 E5 F4 F4 E3") == """
+    Bram (£3 an hour; clears 4 scraps and 5 droppings from a patch)
+       9-11  B2 C1 D2 D3 C4 B4 B4 B3
+      15-19  B4 B4 C5 D5 E5 F4 F4 E3 D3 D3 C2 C1 B2 B3 B4
+    Bram, today only:
+       9-11  B2 C1 D2 D3 C4 B4 B4 B3
+      15-16  B4 B4 C5 D5 E5 F4 F4 E3 D3 D3 C2 C1 B2 B3 B4  (no time to reach E5 F4 F4 E3 D3 D3 C2 C1 B2 B3)
+      16-17  E5 F4 F4 E3
+      17-19  D3 D3 C2 C1 B2 B3 B4 B4 B4 C5 D5 E5 F4 F4 E3  (no time to reach C5 D5 E5 F4 F4 E3)
+    Today costs £41: £35 in wages and £6 for bins. You have £150.
+    Other days cost £41.
+    """
+  expect say(edit game, "route") == route
+}
+
+test "a standing order for the patches that are walked anyway doesn't change the evening" {
+  var game = Game.new(1)
+  rounds = "\n  10-11  B1 C1 D1 D2\n"
+    + "  11-13  E2 F2 E3 E4 D4 B4 B3 B1 D1 D2  (no time to reach B1 D1 D2)\n"
+  expect say(edit game, "round ada 10-11 B1 C1 D1 D2").contains(rounds)
+  expect say(edit game, "go") == last_answer(["go"])
+  expect say(edit game, "plan").contains(rounds)
+}
