@@ -18,6 +18,8 @@ None.
 12. What `look` says is what happened. Each hour's scraps balance, and the hours and patches add up to the evening's report.
 13. After `undo`, my orders, the stalls and my purse are just as they were before that order or deal. If I then type `go`, the evening is as if I had never made the slip.
 14. Nothing can be taken back once its day has been played.
+15. Outside an order's hours, a sweeper works the same hours as before, on the same loop of stops.
+16. If a `round` leaves the sweeper on the patch where they'd have been anyway, their later route is just as before, unless the order joins two rounds into one.
 
 ## Other rules that a player would notice
 The game's opening text and its `help`, `plan` and `stalls` commands give the fee, the wages, the rent and the stalls' hours.
@@ -56,6 +58,8 @@ The game's opening text and its `help`, `plan` and `stalls` commands give the fe
 
 **Sweepers, bins and complaints**
 - A sweeper starts at the first stop after time off, and then takes one step a quarter of an hour, which may be diagonal. They sweep wrappers before crumbs.
+- When a `round` or `rest` ends part-way through an older round, the rest of that round is listed and walked from the stop that the sweeper would have been making for in its first quarter of an hour, on the route just before the order. A stop that's named twice counts as two. The standing orders and today's each go by their own route.
+- Earlier hours and later rounds keep their lists. Neighbouring hours that have the same list, in the same order, are one round.
 - A bin can stand on any patch. It catches 80% of the wrappers and 25% of the crumbs that would fall on or beside it, until it's full. Every bin is emptied overnight.
 - Of two bins that are equally near, the one that was hired first is used. Sending a bin back and hiring it again makes it the newest, if only for today.
 - What a bin catches isn't a scrap, since a scrap is rubbish that reaches the ground. It's reported apart, and never comes out again.

@@ -1,5 +1,5 @@
 // What the keeper has ordered: the sweepers' rounds, and where the bins stand.
-import ./hours { Hour, Span }
+import ./hours { Span }
 import ./square { Patch }
 import ./sweepers { Crew, Sweeper }
 
@@ -16,7 +16,7 @@ pub type Orders {
 
 pub fn Orders.new() -> Orders { Orders {} }
 
-// Whether this sweeper has these stops in these hours, and all else is as it was.
+// Whether this sweeper has been given these stops for these hours, and all else is as it was.
 spec fn Orders.is_reassigned(
   self,
   before: Orders,
@@ -24,11 +24,11 @@ spec fn Orders.is_reassigned(
   span: Span,
   stops: [Patch],
 ) -> Bool {
-  @bins == before.bins and every sweeper: Sweeper, hour: Hour {
-    if sweeper == who and span.from <= hour < span.until {
-      @crew.rota(sweeper).stops_at(hour) == stops
+  @bins == before.bins and every sweeper: Sweeper {
+    if sweeper == who {
+      @crew.rota(sweeper).is_reassigned(before.crew.rota(sweeper), span, stops)
     } else {
-      @crew.rota(sweeper).stops_at(hour) == before.crew.rota(sweeper).stops_at(hour)
+      @crew.rota(sweeper) == before.crew.rota(sweeper)
     }
   }
 }

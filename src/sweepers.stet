@@ -17,16 +17,68 @@ pub type Rota { stops: [Frozen<List<Patch>>; hour_count] }
 // Consecutive hours that have the same stops.
 pub data Round { from: Int, until: Int, stops: List<Patch> }
 
+// A quarter of an hour's work: the index in the round of the stop that the sweeper is making for,
+// and the patch that they get to.
+data Stride { aim: Int, patch: Patch }
+
 pub fn Rota.new() -> Rota { Rota { stops: [Frozen.of(List<Patch>()); hour_count] } }
 
 pub fn Rota.stops_at(self, hour: Hour) -> [Patch] { @stops[hour - opening].value }
 
 pub fn Rota.hours_worked(self) -> Int { @stops.count(stops => not stops.value.is_empty()) }
 
-// Replaces whatever was planned for these hours.
-pub fn Rota.assign(edit self, span: Span, stops: [Patch]) {
-  frozen = Frozen.of(copy stops)
+// This hour's loop of stops, from the one that the sweeper is making for in its first quarter.
+pub fn Rota.stops_ahead(self, hour: Hour) -> List<Patch> {
+  stride = @strides()[(hour - opening) * quarters] else return []
+  stops = @stops_at(hour)
+  stops[stride.aim..] + stops[..stride.aim]
+}
+
+// The hours that are left of a round which is part-way through at this time.
+fn Rota.rest_of_round(self, time: Int) -> Span? {
+  require opening < time <= closing
+
+  stops = @stops_at(time - 1)
+  if stops.is_empty() { return none }
+
+  var until = time
+  while until < closing and @stops_at(until) == stops { until += 1 }
+  if until > time { Span { from: time, until } } else { none }
+}
+
+fn Rota.fill(edit self, span: Span, take stops: List<Patch>) {
+  frozen = Frozen.of(stops)
   for hour in span.from..span.until { @stops[hour - opening] = frozen }
+}
+
+// Whether this hour is in what's left of a round which is part-way through at that time.
+spec fn Rota.is_in_rest_of_round(self, time: Int, hour: Hour) -> Bool {
+  opening < time <= hour and not @stops_at(hour).is_empty() and every earlier: Hour {
+    if time - 1 <= earlier < hour { @stops_at(earlier) == @stops_at(hour) }
+  }
+}
+
+// Whether these hours have these stops, the rest of a round that they end in is listed from the
+// stop that was ahead, and every other hour is as it was.
+pub spec fn Rota.is_reassigned(self, before: Rota, span: Span, stops: [Patch]) -> Bool {
+  every hour: Hour {
+    if span.from <= hour < span.until {
+      @stops_at(hour) == stops
+    } else if before.is_in_rest_of_round(span.until, hour) {
+      @stops_at(hour) == before.stops_ahead(span.until)
+    } else {
+      @stops_at(hour) == before.stops_at(hour)
+    }
+  }
+}
+
+// Replaces whatever was planned for these hours. If they end part-way through a round, the rest of
+// it carries on by the clock.
+pub fn Rota.assign(edit self, span: Span, stops: [Patch]) {
+  claim @is_reassigned(old self, span, stops)
+
+  if @rest_of_round(span.until) is some(rest) { @fill(rest, @stops_ahead(rest.from)) }
+  @fill(span, stops)
 }
 
 pub fn Rota.rounds(self) -> List<Round> {
@@ -44,25 +96,29 @@ pub fn Rota.rounds(self) -> List<Round> {
   rounds
 }
 
-// The patch that's swept in each quarter of an hour of the day, or none while the sweeper is off.
+// What the sweeper does in each quarter of an hour of the day, or none while they're off.
 // After time off they start at their first stop. From then on they take one step each quarter.
-pub fn Rota.route(self) -> List<Patch?> {
-  var route = List<Patch?>.filled(hour_count * quarters, none), place: Patch? = none
+fn Rota.strides(self) -> List<Stride?> {
+  var strides = List<Stride?>.filled(hour_count * quarters, none), place: Patch? = none
   for round in @rounds() {
     first = (round.from - opening) * quarters
-    if first > 0 { place = route[first - 1] }
+    if first > 0 { place = strides[first - 1]?.patch }
 
-    var next = 0
+    var aim = 0
     for tick in first..(round.until - opening) * quarters {
-      stop = round.stops[next]
-      place = if place is some(here) { square.step_toward(here, stop) } else { stop }
-      if place == stop { next = (next + 1) % round.stops.size }
-      route[tick] = place
+      stop = round.stops[aim]
+      patch = if place is some(here) { square.step_toward(here, stop) } else { stop }
+      strides[tick] = Stride { aim, patch }
+      place = patch
+      if patch == stop { aim = (aim + 1) % round.stops.size }
     }
   }
 
-  route
+  strides
 }
+
+// The patch that's swept in each quarter of an hour of the day, or none while the sweeper is off.
+pub fn Rota.route(self) -> List<Patch?> { @strides().map(stride => stride?.patch) }
 
 // The part of a route that's walked in this hour.
 pub fn during(route: [Patch?], hour: Hour) -> [Patch?] {
