@@ -787,3 +787,9 @@ test "neighbouring hours are one round just when they have the same list in the 
       17-19  D3 D3 C2 C1 B2 B3 B4 B4 B4 C5 D5 E5 F4 F4 E3  (no time to reach C5 D5 E5 F4 F4 E3)
     """)
 }
+
+test "two plans that print the same give the same evening" {
+  evening = last_answer(["unbin C3", "bin D2", "go"])
+  expect evening == last_answer(["unbin C3", "bin D2", "today unbin E2", "today bin E2", "go"])
+  expect evening.contains("\nBins caught 26 at D2, 29 at E2.\n")
+}
