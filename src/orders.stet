@@ -13,6 +13,8 @@ pub type Orders {
   pub readonly crew: Crew = Crew.new(),
   pub readonly bins: List<Patch> = [],  // oldest first, which decides between two that are as near
 }
+  // The bins are in reading order, as `plan` lists them, so how they came there leaves no trace.
+  claim every later in 1..@bins.size { @bins[later - 1] < @bins[later] }
 
 pub fn Orders.new() -> Orders { Orders {} }
 

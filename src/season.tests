@@ -312,6 +312,7 @@ type BinPlace = c2 | d2 | e2 | c3
 type Job =
   | round(Sweeper, Hour, Hour, Patch, Patch, Patch)
   | rest(Sweeper)
+  | rest_between(Sweeper, Hour, Hour)
   | bin(BinPlace)
   | unbin(BinPlace)
 
@@ -321,6 +322,8 @@ fn job_line(job: Job) -> Text {
   match job {
     :round(sweeper, one, other, a, b, c) => typed(:round(sweeper, one, other, a, b, c))
     :rest(sweeper) => typed(:rest(sweeper))
+    :rest_between(sweeper, one, other) =>
+      "rest {sweeper.name} {min(one, other)}-{max(one, other) + 1}"
     :bin(place) => "bin {place.name}"
     :unbin(place) => "unbin {place.name}"
   }
@@ -388,6 +391,46 @@ test "an order for today does what it would without that word, and is gone next 
     }
 
     expect game.todays_orders() == game.standing
+  }
+}
+
+// The lines that give the orders in this printed plan from scratch, in the order that it has them.
+fn lines_for(plan: Str, take old_bins: List<Patch>) -> List<Text> {
+  var lines = List<Text>(), who = "", bins = old_bins
+  for line in plan.lines() {
+    words = line.cut('(').0.words().list()
+    prefix = if line.contains("today only:") { "today " } else { "" }
+    if line.starts_with("Bins") {
+      for patch in bins { lines.push("{prefix}unbin {patch_name(patch)}") }
+      bins = words.filter_map(square.parse_patch)
+      for patch in bins { lines.push("{prefix}bin {patch_name(patch)}") }
+    } else if Sweeper.from_name(words[0].trim_suffix(",").lower_ascii()) is some(sweeper) {
+      lines.push("{prefix}rest {sweeper.name}")
+      who = "{prefix}round {sweeper.name}"
+    } else if hours.parse_span(words[0]) is not none {
+      lines.push("{who} {words.join(" ")}")
+    }
+  }
+
+  lines
+}
+
+test "however I arrived at my orders, they play as they would if I had typed in the plan" (
+  seed: Int,
+  mornings: [List<Step>; 2],
+) {
+  set_time_limit(120s)
+  var game = Game.new(seed), retyped = copy game
+  for steps in mornings {
+    for step in steps { _ = respond(edit game, step_line(step)) }
+    plan = respond(edit game, "plan").text
+    for line in lines_for(plan, retyped.standing.bins) { _ = respond(edit retyped, line) }
+    expect respond(edit retyped, "plan").text == plan
+
+    day = game.day()
+    expect respond(edit game, "go") == respond(edit retyped, "go")
+    expect game.world == retyped.world and game.last_evening == retyped.last_evening
+    if game.day() == day { return }  // The purse couldn't cover it.
   }
 }
 
