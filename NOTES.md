@@ -20,6 +20,7 @@ None.
 14. Nothing can be taken back once its day has been played.
 15. Outside an order's hours, a sweeper works the same hours as before, on the same loop of stops.
 16. If a `round` leaves the sweeper on the patch where they'd have been anyway, their later route is just as before, unless the order joins two rounds into one.
+17. In two games that are otherwise alike, orders that print the same give the same evening, however I arrived at them.
 
 ## Other rules that a player would notice
 The game's opening text and its `help`, `plan` and `stalls` commands give the fee, the wages, the rent and the stalls' hours.
@@ -37,7 +38,7 @@ The game's opening text and its `help`, `plan` and `stalls` commands give the fe
 - Today's orders begin each morning as the standing orders. An order with `today` changes today's alone, and one without it changes both.
 - A `bin` or `unbin` is refused only if it would change nothing. So `today bin B4` and then `bin B4` keeps that bin for good.
 - `today clear` puts today's orders back to the standing ones, and prints the plan. It undoes no deal.
-- `plan` and the reply to an order show the standing orders, followed by a sweeper's whole day, or all the bins, where today's differ. Bins differ only if they're on different patches, in whatever order they were hired.
+- `plan` and the reply to an order show the standing orders, followed by a sweeper's whole day, or all the bins, where today's differ.
 - While any differ, the cost line has today's figures, and is followed by the standing cost even if that's the same.
 - `route` and `map` show today's orders. `go` charges for them and plays them, and the evening reports on them. If `go` is refused, they stay.
 - A mistake in an order after `today` gets its usual advice, with `today` before any example of a command. Anything else after `today`, or nothing, gets `Write it like this: today rest ada`.
@@ -45,7 +46,6 @@ The game's opening text and its `help`, `plan` and `stalls` commands give the fe
 **Taking back a slip**
 - `undo` takes back this morning's last order or deal, and then the one before, as far as the start of the morning. It can't itself be undone, and takes no word after it.
 - Every accepted `round`, `rest`, `bin` and `unbin` counts, with `today` or without, even if it changed nothing. So does `today clear`. The reply is `Taken back.`, and then what that order's reply shows, as things now stand.
-- A bin that `undo` brings back is as old as it was, and not the newest.
 - When a deal is taken back, the stall returns to its old patch and I get back what I paid. That trader has still done talking for the day.
 - `undo` passes over everything else, even a refused `go`. An offer that made no deal stays heard, and an insult isn't forgotten.
 - `undo` raises no price. If a move lowered another trader's price, that price stands for the morning, even once the move has been taken back.
@@ -61,7 +61,7 @@ The game's opening text and its `help`, `plan` and `stalls` commands give the fe
 - When a `round` or `rest` ends part-way through an older round, the rest of that round is listed and walked from the stop that the sweeper would have been making for in its first quarter of an hour, on the route just before the order. A stop that's named twice counts as two. The standing orders and today's each go by their own route.
 - Earlier hours and later rounds keep their lists. Neighbouring hours that have the same list, in the same order, are one round.
 - A bin can stand on any patch. It catches 80% of the wrappers and 25% of the crumbs that would fall on or beside it, until it's full. Every bin is emptied overnight.
-- Of two bins that are equally near, the one that was hired first is used. Sending a bin back and hiring it again makes it the newest, if only for today.
+- Of two bins with room that are equally near, people use the one that `plan` lists first: the top row first, and then from the left. The evening lists the bins in that order too.
 - What a bin catches isn't a scrap, since a scrap is rubbish that reaches the ground. It's reported apart, and never comes out again.
 - People look at each patch once an hour, and overlook 3 points of mess. A scrap is 1 point, and a dropping is 2, or 4 at a stall or a seat. The rest is multiplied by the patch's passers-by, from 1 to 4, and every 50 of that in a day makes a complaint.
 

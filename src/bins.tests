@@ -48,7 +48,7 @@ test "a bin with room catches 80% of the wrappers and 25% of the crumbs" {
   expect (bins.all[0].caught_today - 100 * percent).abs() < 150  // over 3 standard deviations
 }
 
-test "of two bins that are equally near, the one that was hired first is used" {
+test "of two bins that are equally near, the one that's listed first is used" {
   var bins = bins_at(each("A2 C2", "C2 A2"))
   caught = bins.throw(20, :wrapper, "B2")
   expect caught > 0 and bins.all.map(bin => bin.load) == [caught, 0]

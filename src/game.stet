@@ -211,9 +211,7 @@ pub spec fn Game.has_taken_no_step_since(self, before: Game) -> Bool {
 // The orders that `go` will charge for and play.
 pub fn Game.todays_orders(self) -> read Orders { @for_today else @standing }
 
-pub fn Game.is_today_different(self) -> Bool {
-  @for_today is some(today) and not (today.crew == @standing.crew and today.has_bins_of(@standing))
-}
+pub fn Game.is_today_different(self) -> Bool { @for_today is some(today) and today != @standing }
 
 fn Game.position(self) -> Position {
   Position { standing: @standing, for_today: @for_today, market: @world.market, purse: @purse }

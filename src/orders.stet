@@ -9,10 +9,7 @@ pub type Order =
   | place_bin(Patch)
   | remove_bin(Patch)
 
-pub type Orders {
-  pub readonly crew: Crew = Crew.new(),
-  pub readonly bins: List<Patch> = [],  // oldest first, which decides between two that are as near
-}
+pub type Orders { pub readonly crew: Crew = Crew.new(), pub readonly bins: List<Patch> = [] }
   // The bins are in reading order, as `plan` lists them, so how they came there leaves no trace.
   claim every later in 1..@bins.size { @bins[later - 1] < @bins[later] }
 
@@ -41,7 +38,13 @@ pub spec fn Orders.is_after(self, before: Orders, order: Order) -> Bool {
     :round(sweeper, span, stops) => @is_reassigned(before, sweeper, span, stops)
     :rest(sweeper, span) => @is_reassigned(before, sweeper, span, [])
     :place_bin(patch) => @crew == before.crew
-      and @bins == if before.bins.has(patch) { before.bins } else { before.bins + [patch] }
+      and if before.bins.has(patch) {
+        @bins == before.bins
+      } else {
+        every other: Patch {
+          @bins.has(other) == (before.bins.has(other) or other == patch)
+        }
+      }
     :remove_bin(patch) => @crew == before.crew and @bins == before.bins.filter(bin => bin != patch)
   }
 }
@@ -59,10 +62,9 @@ pub fn Orders.add(edit self, order: Order) {
   match order {
     :round(sweeper, span, stops) => @crew.assign(sweeper, span, stops)
     :rest(sweeper, span) => @crew.assign(sweeper, span, [])
-    :place_bin(patch) => @bins.push_unique(patch)
+    :place_bin(patch) => if not @bins.has(patch) {
+      @bins.insert(@bins.partition_point(bin => bin < patch), patch)
+    }
     :remove_bin(patch) => @bins.retain(bin => bin != patch)
   }
 }
-
-// Whether both have bins on the same patches, whichever was hired first.
-pub fn Orders.has_bins_of(self, other: Orders) -> Bool { @bins.sorted() == other.bins.sorted() }

@@ -58,12 +58,12 @@ pub fn route(crew: Crew) -> Text {
 }
 
 fn bin_list(given: Orders) -> Text {
-  if given.bins.is_empty() { "none" } else { patch_list(given.bins.sorted()) }
+  if given.bins.is_empty() { "none" } else { patch_list(given.bins) }
 }
 
 pub fn bins(game: Game) -> Text {
   var text = "Bins: {bin_list(game.standing)}"
-  if game.for_today is some(today) and not today.has_bins_of(game.standing) {
+  if game.for_today is some(today) and today.bins != game.standing.bins {
     text.add("\nBins, today only: {bin_list(today)}")
   }
 

@@ -55,6 +55,7 @@ fn help() -> Text {
     The market is open from {hours.opening} to {hours.closing}. A round replaces that sweeper's orders for
     those hours only. Sweepers clean each patch that they cross, and empty its bin.
     Name a stop twice to linger there. A bin holds {bins.capacity} pieces, and costs £{contract.bin_rent} a day.
+    Of two bins that are equally near, people use the one that plan lists first.
     A scrap is 1 point of mess, and a dropping is {complaints.dropping_points}, or {complaints.dropping_points_by_food} at a stall or a seat.
     There are seats at F2, B4 and F4. People overlook {complaints.overlooked_mess} points, and a patch with
     no more than that is presentable.

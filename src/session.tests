@@ -419,7 +419,7 @@ test "go charges for today's orders, which stay if it's refused" {
     Other days cost £41.
     """
   expect say(edit game, "go").contains("""
-    Bins caught 37 at E2, 30 at C3 (full), 12 at A1.
+    Bins caught 14 at A1, 37 at E2, 28 at C3.
     Flock: 16 pigeons.
     The town paid £71, and the day cost £40.
     """)
@@ -462,6 +462,7 @@ test "the help lists every command, and explains mess" {
     The market is open from 7 to 19. A round replaces that sweeper's orders for
     those hours only. Sweepers clean each patch that they cross, and empty its bin.
     Name a stop twice to linger there. A bin holds 30 pieces, and costs £3 a day.
+    Of two bins that are equally near, people use the one that plan lists first.
     A scrap is 1 point of mess, and a dropping is 2, or 4 at a stall or a seat.
     There are seats at F2, B4 and F4. People overlook 3 points, and a patch with
     no more than that is presentable.
@@ -475,11 +476,12 @@ test "the help names the very patches that have seats" {
   expect help().contains("There are seats at {a}, {b} and {c}.")
 }
 
-test "a bin that's hired again for today is the newest for that day only" {
+test "a bin that's hired again for today keeps its place, that day and the next" {
   var game = Game.new(1)
   for line in ["today unbin E2", "today bin E2"] { _ = say(edit game, line) }
-  expect say(edit game, "go") == last_answer(["unbin E2", "bin E2", "go"])
-  expect game.last_evening.log.bins.map(bin => patch_name(bin.patch)) == ["C3", "E2"]
+  evening = say(edit game, "go")
+  expect evening == last_answer(["unbin E2", "bin E2", "go"]) and evening == last_answer(["go"])
+  expect game.last_evening.log.bins.map(bin => patch_name(bin.patch)) == ["E2", "C3"]
 
   _ = say(edit game, "go")
   expect game.last_evening.log.bins.map(bin => patch_name(bin.patch)) == ["E2", "C3"]
@@ -571,7 +573,7 @@ test "undo counts an order that changed nothing, but no refusal, mistake or look
   expect last_answer(["today clear", "undo"]) == "Taken back.\n{last_answer(["plan"])}"
 }
 
-test "a bin that undo brings back is still the oldest" {
+test "a bin that undo brings back keeps its place" {
   var game = Game.new(1)
   for line in [each("unbin E2", "today unbin E2"), "undo"] { _ = say(edit game, line) }
   expect say(edit game, "go") == last_answer(["go"])
