@@ -22,9 +22,23 @@ pub spec fn Bins.places(self) -> [Patch] { @all.map(bin => bin.patch) }
 
 pub spec fn Bins.caught_today(self) -> Int { @all.sum(bin => bin.caught_today) }
 
+// Whether this bin has room, and every other with room is further away, or as near and listed
+// later.
+spec fn is_first_choice(bins: [Bin], chosen: Int, patch: Patch) -> Bool {
+  steps = distance(bins[chosen].patch, patch)
+  bins[chosen].load < capacity and every index, bin in bins {
+    bin.load == capacity
+      or distance(bin.patch, patch) > steps
+      or (distance(bin.patch, patch) == steps and index >= chosen)
+  }
+}
+
 // Returns true if the piece goes in the nearest bin that has room, on its patch or next to it.
 pub fn Bins.collect(edit self, piece: Rubbish, edit rng: Rng) -> Bool {
   claim @caught_today() == (old self).caught_today() + if result { 1 } else { 0 }
+  claim every index, bin in old @all {
+    @all[index] == bin or is_first_choice(old @all, index, piece.patch)
+  }
 
   nearest = nearest_with_room(@all, piece.patch) else return false
   if not rng.chance(chance_of_binning(piece.scrap)) { return false }

@@ -27,9 +27,16 @@ pub fn Rota.stops_at(self, hour: Hour) -> [Patch] { @stops[hour - opening].value
 
 pub fn Rota.hours_worked(self) -> Int { @stops.count(stops => not stops.value.is_empty()) }
 
+// Whether these are the same stops in the same order, wherever each list begins.
+spec fn is_same_loop(one: [Patch], other: [Patch]) -> Bool {
+  any first in 0..=other.size { one == other[first..] + other[..first] }
+}
+
 // This hour's loop of stops, from the one that the sweeper is making for in its first quarter.
-pub fn Rota.stops_ahead(self, hour: Hour) -> List<Patch> {
-  stride = @strides()[(hour - opening) * quarters] else return []
+fn Rota.stops_ahead(self, hour: Hour) -> List<Patch> {
+  claim is_same_loop(result, @stops_at(hour))
+
+  stride = @strides()[(hour - opening) * quarters] else panic("the sweeper works in that hour")
   stops = @stops_at(hour)
   stops[stride.aim..] + stops[..stride.aim]
 }
@@ -76,6 +83,11 @@ pub spec fn Rota.is_reassigned(self, before: Rota, span: Span, stops: [Patch]) -
 // it carries on by the clock.
 pub fn Rota.assign(edit self, span: Span, stops: [Patch]) {
   claim @is_reassigned(old self, span, stops)
+
+  // In the other hours, no stop and no time off is gained or lost.
+  claim every hour: Hour {
+    span.from <= hour < span.until or is_same_loop(@stops_at(hour), (old self).stops_at(hour))
+  }
 
   if @rest_of_round(span.until) is some(rest) { @fill(rest, @stops_ahead(rest.from)) }
   @fill(span, stops)
