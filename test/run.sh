@@ -60,6 +60,15 @@ grep -q '^=== Evening of day 1 ===$' out
 test "$(awk '$1 == 7 { printf "%s ", $2 }' out)" = 'G1 A1 '
 grep -q "^Ada's visits     1 " out
 
+# It carries on by the clock, though its hours are taken off one after another.
+{
+  printf 'round ada 7-19'; repeat 500000 ' A1 G5'; printf '\n'
+  for hour in 7 8 9 10 11 12 13 14 15 16 17; do printf 'rest ada %s-%s\n' $hour $((hour + 1)); done
+  printf 'route\n'
+} > long
+"$PROGRAM" --seed 1 < long > out
+test "$(awk '$1 == 18 { print $2, $3, $4, $5 }' out)" = 'G5 F4 E3 D2'
+
 # A long morning can all be taken back, even one that began with a million stops.
 {
   printf 'round ada 7-19'; repeat 500000 ' A1 G5'
