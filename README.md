@@ -33,7 +33,8 @@ to be, and `watch` tells where one pigeon went and why.
 To plan by the clock, `look F4` shows one patch's last day hour by hour, and `route` shows where
 each sweeper will be in every quarter of an hour. Put `today` before `round`, `rest`, `bin` or
 `unbin` to give that order for one day only, as in `today round bram 10-11 C1`, and type
-`today clear` to go back to the standing orders.
+`today clear` to go back to the standing orders. If an order ends part-way through an older round,
+the rest of that round carries on from the stop that the sweeper would have been making for.
 
 After a slip, `undo` takes back this morning's last order or deal, and typing it again takes back
 the one before. A trader returns your money and wheels the stall back, but has done talking
@@ -47,7 +48,7 @@ tries to open the market.
 
 **Scraps**
 - What the bins catch in a day, plus what falls on the ground, is just what the customers threw
-  away. That's a count for the whole square. Which bin or patch gets a piece is only tested.
+  away. That's a count for the whole square. Which patch gets a piece is only tested.
 - On each patch, and in the evening's total, the scraps that were left over or dropped equal those
   that are swept, eaten or still lying. Each day opens with as many as were lying the night before.
 - What a patch counts as eaten is just what the birds' diaries have for it. It counts nothing as
@@ -61,10 +62,21 @@ tries to open the market.
   line but `go` changes that record. That each figure is under the right hour, and the rows for
   droppings, mess and visits, are only tested.
 
+**Rounds and bins**
+- Outside an order's hours, a sweeper works the same hours as before, on the same loop of stops.
+  Only what's left of a round that the order ends in can begin at another stop, and the other
+  sweepers' orders don't change. That it's the stop they would have been making for is only tested.
+  So is that their later route is as before, if a `round` leaves them where they'd have been anyway
+  and joins no two rounds into one.
+- The orders keep their bins top row first and then from the left, however they were hired, and the
+  day has them in that order. A bin only gets a piece if no bin with room is nearer, or as near and
+  earlier in that order. Measuring the distance, a bin's reach and how much it catches are only
+  tested. So is that two plans that print the same give the same evening.
+
 **Today's orders**
 - An order makes the same change to today's orders with `today` or without it, and only one without
-  it changes the standing orders. A round or a rest replaces just that sweeper's hours. An order is
-  refused just when it's a `bin` or `unbin` that would change nothing.
+  it changes the standing orders. A round or a rest gives that sweeper just those stops, or none, in
+  its hours. An order is refused just when it's a `bin` or `unbin` that would change nothing.
 - Today's orders go back to the standing ones at `today clear` and when a day has been played. No
   other line but an order or `undo` changes them.
 - A day is charged for and played with today's orders. It has just their bins, and in each quarter
@@ -126,6 +138,6 @@ no clock, file or fresh random number.
 
 Everything else, including that the flock learns the stalls' and sweepers' hours, finds a stall
 wherever it stands and keeps calling at an old pitch for weeks; that memories do fade; shooing,
-routes, bins, complaints and traders' prices; reading commands; that the printed maps, tables,
+routes, emptying bins, complaints and traders' prices; reading commands; that the printed maps, tables,
 totals, quotes and pay slips are the game's real figures; that a seed repeats its game; when the
 game ends; and that a good timetable lasts the season while an idle keeper is dismissed.

@@ -28,6 +28,8 @@ NOTES.md gives each of these as a rule, so none is a bug. The examples use `--se
    and `plan` is unchanged, but it has `26 at D2, 29 at E2`. The older bin wins a tie, and neither
    `help` nor `plan` says so.
 
+**Settled by the owner:** 1 and 2 stay as they are. For 3, the bin that `plan` lists first wins a tie.
+
 ## 2027-01-07, a second look: the terminal and the flock
 
 **No bug found.**
@@ -59,3 +61,5 @@ Neither breaks a rule. The examples use `--seed 1`.
    price, rounded up, never insults. Twice the counter-offer, less the full price, plus £1 is then
    always taken, as it was on 300 seeds of 300. Old Tom asks £24 for D2, answers £12 with £22, and
    takes £21. Is haggling meant to carry no risk for a player who has worked that out?
+
+**Settled by the owner:** for 1, the rest of a round carries on by the clock. 2 stays as it is.
