@@ -7,6 +7,10 @@ rounds, place bins and haggle with traders over where their stalls stand. Each e
 of the crumbs, droppings and complaints. Pigeons eat crumbs for free, but they remember where and
 when they ate, follow birds that are eating, and foul whatever is beneath their perches.
 
+You begin with the last keeper's rounds and bins. Three days running with 60 complaints or more get
+you dismissed. A season is played in one sitting: it ends at `quit` or when the input ends, and
+nothing is saved.
+
 ## Playing
 
     stet build
