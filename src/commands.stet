@@ -1,6 +1,6 @@
 // Turns a line that the player typed into a command.
 import ./hours { Span, closing, opening }
-import ./orders { Order }
+import ./orders { Order, Term }
 import ./square { Patch }
 import ./stalls { Stall }
 import ./sweepers { Sweeper }
@@ -20,8 +20,7 @@ pub type Query =
   | diary(name: Text)
 
 pub type Command =
-  | give(Order)
-  | give_for_today(Order)
+  | give(Order, Term)
   | clear_today
   | offer(Stall, Patch, pounds: Size)
   | undo
@@ -101,11 +100,12 @@ pub fn parse(line: Str) -> Command {
   verb = Verb.from_name(words.first() else "")
     else fail Mistake { advice: "That isn't a command. Type help to list them." }
   match (verb, words[1..]) {
-    (:round | :rest | :bin | :unbin, details) => :give(order(verb, details, verb.usage))
+    (:round | :rest | :bin | :unbin, details) =>
+      :give(order(verb, details, verb.usage), :from_now_on)
     (:today, ["clear"]) => :clear_today
     (:today, [word, ..])
       if Verb.from_name(word) is some(inner) and inner is :round | :rest | :bin | :unbin =>
-        :give_for_today(order(inner, words[2..], "today {inner.usage}"))
+        :give(order(inner, words[2..], "today {inner.usage}"), :today_only)
     (:ask, [what, place]) => :show(:price(stall(what), patch(place)))
     (:offer, [what, place, amount]) => :offer(stall(what), patch(place), pounds(amount))
     (:undo, []) => :undo

@@ -6,9 +6,9 @@ fn advice(line: Str) -> Text {
 }
 
 expect parse("  Round ADA 9-12 b4\tC2 ")
-  == :give(:round(:ada, Span { from: 9, until: 12 }, [at("B4"), at("C2")]))
+  == :give(:round(:ada, Span { from: 9, until: 12 }, [at("B4"), at("C2")]), :from_now_on)
 
-expect parse("rest cleo") == :give(:rest(:cleo, Span { from: 7, until: 19 }))
+expect parse("rest cleo") == :give(:rest(:cleo, Span { from: 7, until: 19 }), :from_now_on)
 
 test "the examples in the help are accepted" {
   usage = each(Verb.all).usage
@@ -34,8 +34,8 @@ test "an offer is a whole number of pounds" {
 
 test "today goes before any of the four orders" {
   line = each("round ada 9-12 B4 C2", "rest bram", "rest cleo 9-12", "bin A1", "unbin G5")
-  :give(given) = parse(line) else panic("that's an order")
-  expect parse("Today {line}") == :give_for_today(given)
+  :give(given, :from_now_on) = parse(line) else panic("that's an order")
+  expect parse("Today {line}") == :give(given, :today_only)
 }
 
 test "a mistake in an order for today gets its usual advice, with today before any example" {

@@ -5,7 +5,7 @@ import ./contract { Ending }
 import ./haggling { Reply, Talks }
 import ./hours { Hour, Span }
 import ./luck { Luck }
-import ./orders { Order, Orders }
+import ./orders { Order, Orders, Plan, Term }
 import ./square { Patch }
 import ./stalls { Market, Pitch, Stall }
 import ./sweepers { Sweeper }
@@ -36,7 +36,7 @@ pub type Refusal =
 pub type Act = order(Order) | clear_today | deal(from: Pitch, pounds: Size)
 
 // All that `undo` puts back. The talks aren't here, since a trader doesn't forget what was said.
-pub data Position { standing: Orders, for_today: Orders?, market: Market, purse: Int where it >= 0 }
+pub data Position { plan: Plan, market: Market, purse: Int where it >= 0 }
 
 pub data Step { act: Act, before: Position }
 
@@ -45,9 +45,7 @@ pub data Evening { day: Int, log: DayLog, cost: Int, pay: Int }
 pub type Game {
   pub readonly seed: Int,
   pub readonly world: World,
-  pub readonly standing: Orders,
-  // all of today's orders, once one has been given for today only
-  pub readonly for_today: Orders? = none,
+  pub readonly plan: Plan,
   pub readonly steps: List<Step> = [],  // this morning's that still stand, oldest first
   talks: List<Talks>,                   // for each stall
   earlier_markets: List<Market> = [],   // how the stalls stood before each of this morning's moves
@@ -108,7 +106,7 @@ pub fn Game.new(seed: Int) -> Game uses nothing {
   Game {
     seed,
     world,
-    standing,
+    plan: Plan.new(standing),
     talks,
     conditions,
     last_evening: Evening { day: 0, log, cost: 0, pay: 0 },
@@ -177,10 +175,7 @@ pub spec fn Game.is_a_day_after(self, before: Game) -> Bool {
 
 // Whether the orders, the stalls and the purse are just those.
 pub spec fn Game.is_at(self, position: Position) -> Bool {
-  @standing == position.standing
-    and @for_today == position.for_today
-    and @world.market == position.market
-    and @purse == position.purse
+  @plan == position.plan and @world.market == position.market and @purse == position.purse
 }
 
 // Whether there's one more step than `before` had, which has this act and leads back to `before`.
@@ -202,19 +197,13 @@ pub spec fn Game.has_undone(self, before: Game) -> Bool {
 // Whether the steps, and all that undo puts back, are as they were.
 pub spec fn Game.has_taken_no_step_since(self, before: Game) -> Bool {
   @steps == before.steps
-    and @standing == before.standing
-    and @for_today == before.for_today
+    and @plan == before.plan
     and @world.market == before.world.market
     and @purse == before.purse
 }
 
-// The orders that `go` will charge for and play.
-pub fn Game.todays_orders(self) -> read Orders { @for_today else @standing }
-
-pub fn Game.is_today_different(self) -> Bool { @for_today is some(today) and today != @standing }
-
 fn Game.position(self) -> Position {
-  Position { standing: @standing, for_today: @for_today, market: @world.market, purse: @purse }
+  Position { plan: @plan, market: @world.market, purse: @purse }
 }
 
 // Call this just before the act changes anything.
@@ -229,52 +218,31 @@ fn objection(given: Orders, order: Order) -> Refusal? {
   }
 }
 
-// Changes both the standing orders and today's.
-pub fn Game.obey(edit self, order: Order) {
-  // An order that's refused changes nothing.
+pub fn Game.obey(edit self, order: Order, term: Term = :from_now_on) {
+  // An order is refused just when it would change nothing about a bin.
+  claim fails == (old @plan).is_as_asked(order, term)
   claim if fails { identical(self, old self) }
-  claim @is_undisturbed_since(old self) and @purse == old @purse
 
-  claim fails
-    == ((old @standing).is_as_asked(order) and (old self).todays_orders().is_as_asked(order))
-  claim @standing.is_after(old @standing, order)
-  claim @todays_orders().is_after((old self).todays_orders(), order)
+  claim @plan.is_after(old @plan, order, term)
+  claim identical(self, Game { ..old self, plan: @plan, steps: @steps })
   claim if succeeds { @has_recorded(old self, :order(order)) }
 
-  if objection(@standing, order) is some(refusal)
-      and objection(@todays_orders(), order) is not none {
+  if objection(@plan.today(), order) is some(refusal)
+      and (term == :today_only or objection(@plan.standing, order) is not none) {
     fail refusal
   }
 
   @record(:order(order))
-  @standing.add(order)
-  if edit @for_today is some(today) { today.add(order) }
-}
-
-pub fn Game.obey_for_today(edit self, order: Order) {
-  claim if fails { identical(self, old self) }
-  claim fails == (old self).todays_orders().is_as_asked(order)
-
-  // It does to today's orders just what `obey` does, and nothing to anything else.
-  claim @todays_orders().is_after((old self).todays_orders(), order)
-  claim identical(self, Game { ..old self, for_today: @for_today, steps: @steps })
-  claim if succeeds { @has_recorded(old self, :order(order)) }
-
-  if objection(@todays_orders(), order) is some(refusal) { fail refusal }
-
-  @record(:order(order))
-  var today = @for_today.take() else @standing
-  today.add(order)
-  @for_today = today
+  @plan.add(order, term)
 }
 
 pub fn Game.clear_today(edit self) {
-  claim @todays_orders() == @standing
-  claim identical(self, Game { ..old self, for_today: @for_today, steps: @steps })
+  claim @plan.standing == old @plan.standing and @plan.today() == @plan.standing
+  claim identical(self, Game { ..old self, plan: @plan, steps: @steps })
   claim @has_recorded(old self, :clear_today)
 
   @record(:clear_today)
-  @for_today = none
+  @plan.clear_today()
 }
 
 pub fn Game.talks_with(self, stall: Stall) -> read Talks { @talks[Int(stall)] }
@@ -358,8 +326,7 @@ pub fn Game.undo(edit self) -> Act {
   claim if succeeds { @has_undone(old self) and (old @steps).last()?.act == result }
 
   Step { act, before } = @steps.pop() else fail Refusal.nothing_to_undo
-  @standing = before.standing
-  @for_today = before.for_today
+  @plan = before.plan
   @purse = before.purse
   if before.market != @world.market {
     // A move back is a move like any other: the prices from before it still stand.
@@ -383,28 +350,30 @@ fn foreseen(
 
 pub fn Game.play_day(edit self) {
   // A day is refused just when its orders can't be paid for, and otherwise costs what was quoted.
-  claim fails == (contract.daily_cost((old self).todays_orders()) > old @purse)
+  claim fails == (contract.daily_cost((old @plan).today()) > old @purse)
   claim if fails { identical(self, old self) }
   claim if succeeds {
-    @purse == old @purse - contract.daily_cost((old self).todays_orders()) + @last_evening.pay
+    @purse == old @purse - contract.daily_cost((old @plan).today()) + @last_evening.pay
   }
 
   // The pay slip has that cost, and the pay that the town promised.
   claim if succeeds {
     log = @last_evening.log
     bonus = if log.has_pleased_guests() { 25 } else { 0 }
-    @last_evening.cost == contract.daily_cost((old self).todays_orders())
+    @last_evening.cost == contract.daily_cost((old @plan).today())
       and @last_evening.pay == max(80 - log.complaints.total(), 0) + bonus
   }
 
   // Today's orders are the ones that are played, and tomorrow's begin as the standing orders.
-  claim if succeeds { @last_evening.log.has_followed((old self).todays_orders()) }
-  claim if succeeds { @standing == old @standing and @todays_orders() == @standing }
+  claim if succeeds { @last_evening.log.has_followed((old @plan).today()) }
+  claim if succeeds {
+    @plan.standing == old @plan.standing and @plan.today() == @plan.standing
+  }
 
   // The day owes nothing to the talks, the earlier prices or anything that was taken back.
   claim if succeeds {
     @last_evening.log
-      == foreseen(old @world, (old self).todays_orders(), old @conditions, @seed, (old self).day())
+      == foreseen(old @world, (old @plan).today(), old @conditions, @seed, (old self).day())
   }
 
   // Warnings count the days running that have had 60 complaints or more.
@@ -416,12 +385,12 @@ pub fn Game.play_day(edit self) {
     @is_a_day_after(old self) and @world.rubbish_counted() == world.thrown_away()
   }
 
-  cost = contract.daily_cost(@todays_orders())
+  cost = contract.daily_cost(@plan.today())
   if cost > @purse { fail Refusal.cannot_afford(cost) }
 
   day = @day()
   var rng = random.stream(@seed, day)
-  log = @world.run_day(@for_today else @standing, @conditions, edit rng)
+  log = @world.run_day(@plan.today(), @conditions, edit rng)
   bonus = if log.has_pleased_guests() { contract.occasion_bonus } else { 0 }
   pay = contract.pay(log.complaints.total()) + bonus
   @purse += pay - cost
@@ -433,6 +402,6 @@ pub fn Game.play_day(edit self) {
   @world.market.admit_new_stalls(day + 1)
   @earlier_markets.clear()
   @steps.clear()
-  @for_today = none
+  @plan.clear_today()
   for index, edit talks in @talks { talks.next_day(tomorrow.firmness[index]) }
 }

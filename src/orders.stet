@@ -1,4 +1,5 @@
-// What the keeper has ordered: the sweepers' rounds, and where the bins stand.
+// What the keeper has ordered, for every day and for today: the sweepers' rounds, and where the
+// bins stand.
 import ./hours { Span }
 import ./square { Patch }
 import ./sweepers { Crew, Sweeper }
@@ -67,4 +68,51 @@ pub fn Orders.add(edit self, order: Order) {
     }
     :remove_bin(patch) => @bins.retain(bin => bin != patch)
   }
+}
+
+// Which days an order is for.
+pub type Term = from_now_on | today_only
+
+// The standing orders, and today's.
+pub type Plan {
+  pub readonly standing: Orders,
+  exception: Orders? = none,  // all of today's orders, while they differ
+}
+  // A day that's as usual has just one shape, so plans that print the same are equal.
+  claim @exception != @standing
+
+pub fn Plan.new(take standing: Orders) -> Plan { Plan { standing } }
+
+// The orders that `go` will charge for and play.
+pub fn Plan.today(self) -> read Orders { @exception else @standing }
+
+pub fn Plan.is_today_different(self) -> Bool {
+  claim result == (@today() != @standing)
+
+  @exception is not none
+}
+
+pub fn Plan.clear_today(edit self) { @exception = none }
+
+// Whether the order has done the same to today's orders for either term, and has changed the
+// standing orders only if it's for good.
+pub spec fn Plan.is_after(self, before: Plan, order: Order, term: Term) -> Bool {
+  @today().is_after(before.today(), order) and match term {
+    :from_now_on => @standing.is_after(before.standing, order)
+    :today_only => @standing == before.standing
+  }
+}
+
+// Whether this order is about a bin, and each day that it's for already has it that way.
+pub spec fn Plan.is_as_asked(self, order: Order, term: Term) -> Bool {
+  @today().is_as_asked(order) and (term == :today_only or @standing.is_as_asked(order))
+}
+
+pub fn Plan.add(edit self, order: Order, term: Term) {
+  claim @is_after(old self, order, term)
+
+  if term == :today_only and @exception is none { @exception = @standing }
+  if term == :from_now_on { @standing.add(order) }
+  if edit @exception is some(today) { today.add(order) }
+  if @exception == @standing { @exception = none }
 }

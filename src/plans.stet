@@ -27,13 +27,12 @@ fn rounds(rota: Rota) -> Text {
 }
 
 pub fn rota(game: Game, sweeper: Sweeper) -> Text {
-  standing = game.standing.crew.rota(sweeper)
+  standing = game.plan.standing.crew.rota(sweeper)
+  today = game.plan.today().crew.rota(sweeper)
   var text = "{sweeper.title} (£{sweeper.wage} an hour;"
     + " clears {sweeper.broom} scraps and {sweeper.brush.with_noun("dropping", "droppings")} from a patch)"
     + rounds(standing)
-  if game.for_today is some(today) and today.crew.rota(sweeper) != standing {
-    text.add("\n{sweeper.title}, today only:{rounds(today.crew.rota(sweeper))}")
-  }
+  if today != standing { text.add("\n{sweeper.title}, today only:{rounds(today)}") }
 
   text
 }
@@ -62,20 +61,20 @@ fn bin_list(given: Orders) -> Text {
 }
 
 pub fn bins(game: Game) -> Text {
-  var text = "Bins: {bin_list(game.standing)}"
-  if game.for_today is some(today) and today.bins != game.standing.bins {
-    text.add("\nBins, today only: {bin_list(today)}")
-  }
+  standing = game.plan.standing
+  today = game.plan.today()
+  var text = "Bins: {bin_list(standing)}"
+  if today.bins != standing.bins { text.add("\nBins, today only: {bin_list(today)}") }
 
   text
 }
 
 pub fn cost(game: Game) -> Text {
-  today = game.todays_orders()
+  today = game.plan.today()
   figures = "£{contract.daily_cost(today)}: £{contract.wages(today)} in wages"
     + " and £{contract.rent(today)} for bins. You have £{game.purse}."
-  if not game.is_today_different() { return "A day costs {figures}" }
-  "Today costs {figures}\nOther days cost £{contract.daily_cost(game.standing)}."
+  if not game.plan.is_today_different() { return "A day costs {figures}" }
+  "Today costs {figures}\nOther days cost £{contract.daily_cost(game.plan.standing)}."
 }
 
 pub fn all_orders(game: Game) -> Text {

@@ -384,13 +384,13 @@ test "an order for today does what it would without that word, and is gone next 
     day = game.day()
     expect respond(edit game, "go") == respond(edit with_them, "go")
     expect game.world == with_them.world and game.last_evening == with_them.last_evening
-    expect game.standing == without_them.standing
+    expect game.plan.standing == without_them.plan.standing
     if game.day() == day {  // The purse couldn't cover it.
       expect respond(edit game, "plan").text == plan
       return
     }
 
-    expect game.todays_orders() == game.standing
+    expect game.plan.today() == game.plan.standing
   }
 }
 
@@ -424,7 +424,7 @@ test "however I arrived at my orders, they play as they would if I had typed in 
   for steps in mornings {
     for step in steps { _ = respond(edit game, step_line(step)) }
     plan = respond(edit game, "plan").text
-    for line in lines_for(plan, retyped.standing.bins) { _ = respond(edit retyped, line) }
+    for line in lines_for(plan, retyped.plan.standing.bins) { _ = respond(edit retyped, line) }
     expect respond(edit retyped, "plan").text == plan
 
     day = game.day()
@@ -450,7 +450,7 @@ fn expect_undone(edit game: Game, before: Game) {
   talks = Stall.all.map(stall => copy game.talks_with(stall))
   was_order = game.world.market == before.world.market
   expect respond(edit game, "undo").text.starts_with("Taken back.\n") == was_order
-  expect game.standing == before.standing and game.todays_orders() == before.todays_orders()
+  expect game.plan.standing == before.plan.standing and game.plan.today() == before.plan.today()
   expect game.world == before.world and game.purse == before.purse
   expect Stall.all.map(stall => copy game.talks_with(stall)) == talks
 

@@ -8,7 +8,7 @@ import ./dialogue
 import ./game { Game, Refusal }
 import ./hours
 import ./maps
-import ./orders { Order }
+import ./orders { Order, Term }
 import ./plans
 import ./reports
 import ./square { Patch, patch_name }
@@ -27,7 +27,7 @@ pub fn welcome(game: Game) -> Text uses nothing {
     Pigeons eat crumbs for nothing, but they remember where and when they ate, and
     they foul whatever is beneath their perches. Sweepers shoo them off.
 
-    {maps.plan(game.world, game.todays_orders().bins)}
+    {maps.plan(game.world, game.plan.today().bins)}
 
     The last keeper's orders stand until you change them:
     {plans.all_orders(game)}
@@ -66,9 +66,9 @@ fn help() -> Text {
 fn show(game: Game, query: Query) -> Text {
   match query {
     :help => help()
-    :map => maps.plan(game.world, game.todays_orders().bins)
+    :map => maps.plan(game.world, game.plan.today().bins)
     :plan => plans.all_orders(game)
-    :route => plans.route(game.todays_orders().crew)
+    :route => plans.route(game.plan.today().crew)
     :report => reports.evening(game)
     :look(patch) => reports.patch_by_hour(game, patch)
     :habits => birdwatching.habits(game.world.flock)
@@ -107,13 +107,8 @@ fn confirm(game: Game, order: Order) -> Text {
   "{change}\n{plans.cost(game)}"
 }
 
-fn give(edit game: Game, order: Order) -> Text {
-  game.obey(order) catch refusal { return explain(game, refusal) }
-  confirm(game, order)
-}
-
-fn give_for_today(edit game: Game, order: Order) -> Text {
-  game.obey_for_today(order) catch refusal { return explain(game, refusal) }
+fn give(edit game: Game, order: Order, term: Term) -> Text {
+  game.obey(order, term) catch refusal { return explain(game, refusal) }
   confirm(game, order)
 }
 
@@ -158,32 +153,32 @@ pub fn respond(edit game: Game, line: Str) -> Answer uses nothing {
   claim game.last_evening.day == old game.last_evening.day or commands.parse(line) returns :go
 
   // Apart from `undo`, only an order without `today` changes the standing orders.
-  claim if commands.parse(line) returns :give(order) {
-    game.standing.is_after(old game.standing, order)
+  claim if commands.parse(line) returns :give(order, :from_now_on) {
+    game.plan.standing.is_after(old game.plan.standing, order)
   } else {
-    game.standing == old game.standing or commands.parse(line) returns :undo
+    game.plan.standing == old game.plan.standing or commands.parse(line) returns :undo
   }
 
   // With that word or without, an order does the same to today's orders. Apart from `today clear`
   // and `undo`, nothing else changes them until they've been played.
-  claim if commands.parse(line) returns :give(order) | :give_for_today(order) {
-    game.todays_orders().is_after((old game).todays_orders(), order)
+  claim if commands.parse(line) returns :give(order, _) {
+    game.plan.today().is_after((old game).plan.today(), order)
   } else if commands.parse(line) returns :clear_today
       or game.last_evening.day != old game.last_evening.day {
-    game.todays_orders() == game.standing
+    game.plan.today() == game.plan.standing
   } else {
-    game.todays_orders() == (old game).todays_orders() or commands.parse(line) returns :undo
+    game.plan.today() == (old game).plan.today() or commands.parse(line) returns :undo
   }
 
   claim game.last_evening.day == old game.last_evening.day
-    or game.last_evening.log.has_followed((old game).todays_orders())
+    or game.last_evening.log.has_followed((old game).plan.today())
 
   // Each order that's accepted and each deal is a step, and `undo` takes back the last. No other
   // line of the morning's touches the steps, or anything that `undo` would put back.
   claim if commands.parse(line) returns command {
     match command {
-      :give(order) | :give_for_today(order) => game.has_recorded(old game, :order(order))
-        or (identical(game, old game) and game.todays_orders().is_as_asked(order))
+      :give(order, _) => game.has_recorded(old game, :order(order))
+        or (identical(game, old game) and game.plan.today().is_as_asked(order))
       :clear_today => game.has_recorded(old game, :clear_today)
       :offer(stall, _, pounds) => game.has_taken_no_step_since(old game)
         or ((old game.world.market).pitch_of(stall) is some(from)
@@ -208,8 +203,7 @@ pub fn respond(edit game: Game, line: Str) -> Answer uses nothing {
 
   command = commands.parse(line) catch mistake { return Answer { text: mistake.advice } }
   match command {
-    :give(order) => Answer { text: give(edit game, order) }
-    :give_for_today(order) => Answer { text: give_for_today(edit game, order) }
+    :give(order, term) => Answer { text: give(edit game, order, term) }
     :clear_today => {
       game.clear_today()
       Answer { text: plans.all_orders(game) }
