@@ -29,7 +29,10 @@ pub fn quote(game: Game, pitch: Pitch, to: Patch) -> Text {
     if gain != 0 { lines.push("  \"{remark(stall, concern, gain > 0)}\"") }
   }
 
-  if game.talks_with(stall).grudge > 0 { lines.push("  \"And I haven't forgotten that offer.\"") }
+  if game.traders.talks_with(stall).grudge > 0 {
+    lines.push("  \"And I haven't forgotten that offer.\"")
+  }
+
   price = game.asking_price(pitch, to)
   lines.push(if price == 0 { "  \"I'd go for nothing.\"" } else { "  \"I'd want £{price}.\"" })
   lines.push("To close the deal: offer {stall.name} {patch_name(to)} {price}")

@@ -2,7 +2,7 @@
 import random
 import ./calendar { Conditions }
 import ./contract { Ending }
-import ./haggling { Reply, Talks }
+import ./haggling { Reply, Traders }
 import ./hours { Hour, Span }
 import ./luck { Luck }
 import ./orders { Order, Orders, Plan, Term }
@@ -47,8 +47,7 @@ pub type Game {
   pub readonly world: World,
   pub readonly plan: Plan,
   pub readonly steps: List<Step> = [],  // this morning's that still stand, oldest first
-  talks: List<Talks>,                   // for each stall
-  earlier_markets: List<Market> = [],   // how the stalls stood before each of this morning's moves
+  pub readonly traders: Traders,
   pub readonly last_evening: Evening,
   pub readonly conditions: Conditions,  // of the day that's being planned
   pub readonly purse: Int = contract.first_purse,
@@ -56,7 +55,9 @@ pub type Game {
 }
   // The keeper never spends money that isn't there.
   claim @purse >= 0
-  claim @talks.size == Stall.all.size
+  // The traders price by the stalls as they stand, and as undo would put them back.
+  claim @traders.layouts.has(@world.market)
+  claim every step in @steps { @traders.layouts.has(step.before.market) }
   // On each patch, last evening's twelve hours add up to the report's count of scraps.
   claim @last_evening.log.adds_up_to(@world.ground, 12)
   // Nothing in the morning changes what the evening recorded.
@@ -102,12 +103,12 @@ pub fn Game.new(seed: Int) -> Game uses nothing {
   }
 
   Luck { firmness, conditions } = luck.draw(1, edit rng)
-  talks = firmness.map(Talks.new)
+  traders = Traders.new(firmness, world.market)
   Game {
     seed,
     world,
     plan: Plan.new(standing),
-    talks,
+    traders,
     conditions,
     last_evening: Evening { day: 0, log, cost: 0, pay: 0 },
   }
@@ -129,39 +130,23 @@ pub spec fn Game.is_undisturbed_since(self, before: Game) -> Bool {
 // Whether each trader who's still talking has the same pitch in that market.
 pub spec fn Game.has_same_talkers_as(self, market: Market) -> Bool {
   every stall: Stall {
-    @talks[Int(stall)].stage == :finished or @world.market.pitch_of(stall) == market.pitch_of(stall)
+    not @traders.is_talking(stall) or @world.market.pitch_of(stall) == market.pitch_of(stall)
   }
 }
 
-// Whether this sum meets the trader's price, by some layout of this morning's with the patch free.
-pub spec fn Game.has_promised(self, pitch: Pitch, to: Patch, pounds: Int) -> Bool {
-  any market in @earlier_markets + [@world.market] {
-    owed = haggling.compensation(market, @world.droppings, pitch, to)
-    market.is_free(to) and @talks[Int(pitch.stall)].is_met_by(owed, pounds)
-  }
-}
-
-// Whether no trader has begun talking again, and each who's still talking has kept every promise,
-// even for a patch that's taken just now, since undo may free it.
+// Whether each trader who's still talking has the same pitch, and has kept every promise.
 pub spec fn Game.has_kept_prices_of(self, before: Game) -> Bool {
   @has_same_talkers_as(before.world.market)
-    and every stall: Stall {
-      if before.talks[Int(stall)].stage == :finished { @talks[Int(stall)].stage == :finished }
-    }
-    and every pitch: Pitch, to: Patch, pounds: Int {
-      if @talks[Int(pitch.stall)].stage != :finished and before.has_promised(pitch, to, pounds) {
-        @has_promised(pitch, to, pounds)
-      }
-    }
+    and @world.droppings == before.world.droppings
+    and @traders.has_kept_promises_of(before.traders, before.world.droppings)
 }
 
 pub spec fn Game.has_luck(self, drawn: Luck) -> Bool {
-  @conditions == drawn.conditions and @talks.map(talks => talks.firmness) == drawn.firmness
+  @conditions == drawn.conditions and @traders.firmness() == drawn.firmness
 }
 
 pub spec fn Game.has_same_luck_as(self, before: Game) -> Bool {
-  @conditions == before.conditions
-    and @talks.map(talks => talks.firmness) == before.talks.map(talks => talks.firmness)
+  @conditions == before.conditions and @traders.firmness() == before.traders.firmness()
 }
 
 // Whether the square is one day on from `before`, with every scrap and every habit accounted for.
@@ -191,7 +176,7 @@ pub spec fn Game.has_undone(self, before: Game) -> Bool {
   before.steps.last() is some(step)
     and before.steps == @steps + [step]
     and @is_at(step.before)
-    and @talks == before.talks
+    and @traders == before.traders
 }
 
 // Whether the steps, and all that undo puts back, are as they were.
@@ -245,32 +230,16 @@ pub fn Game.clear_today(edit self) {
   @plan.clear_today()
 }
 
-pub fn Game.talks_with(self, stall: Stall) -> read Talks { @talks[Int(stall)] }
-
 // Returns the stall's present pitch, if its trader will discuss moving to this patch.
 pub fn Game.open_talks(self, stall: Stall, to: Patch) -> Pitch {
   pitch = @world.market.pitch_of(stall) else fail Refusal.not_arrived(stall)
-  if @talks_with(stall).stage == :finished { fail Refusal.done_talking(stall) }
+  if not @traders.is_talking(stall) { fail Refusal.done_talking(stall) }
   if not @world.market.is_free(to) { fail Refusal.no_room(to) }
   pitch
 }
 
-// The least that would have made up for the move at any time this morning when the patch was free.
-fn Game.lowest_compensation(self, pitch: Pitch, to: Patch) -> Size {
-  now = haggling.compensation(@world.market, @world.droppings, pitch, to)
-  earlier = @earlier_markets
-    .filter(market => market.is_free(to))
-    .map(market => haggling.compensation(market, @world.droppings, pitch, to))
-  min(now, earlier.min() else now)
-}
-
 pub fn Game.asking_price(self, pitch: Pitch, to: Patch) -> Int {
-  // The price of a free patch is the least that has been promised for it.
-  claim if @world.market.is_free(to) {
-    every pounds: Int { @has_promised(pitch, to, pounds) == (result <= pounds) }
-  }
-
-  @talks_with(pitch.stall).asking(@lowest_compensation(pitch, to))
+  @traders.asking_price(@world.droppings, pitch, to)
 }
 
 pub fn Game.offer(edit self, stall: Stall, to: Patch, pounds: Size) -> Reply {
@@ -308,12 +277,11 @@ pub fn Game.offer(edit self, stall: Stall, to: Patch, pounds: Size) -> Reply {
   pitch = @open_talks(stall, to)
   if pounds > @purse { fail Refusal.cannot_afford(pounds) }
 
-  reply = @talks[Int(stall)].answer(@lowest_compensation(pitch, to), pounds)
+  before = @position()
+  reply = @traders.answer(edit @world.market, @world.droppings, pitch, to, pounds)
   if reply == :deal {
-    @record(:deal(pitch, pounds))
+    @steps.push(Step { act: :deal(pitch, pounds), before })
     @purse -= pounds
-    @earlier_markets.push(@world.market)
-    @world.market.move(stall, to)
   }
 
   reply
@@ -327,12 +295,8 @@ pub fn Game.undo(edit self) -> Act {
 
   Step { act, before } = @steps.pop() else fail Refusal.nothing_to_undo
   @plan = before.plan
+  @world.market = before.market
   @purse = before.purse
-  if before.market != @world.market {
-    // A move back is a move like any other: the prices from before it still stand.
-    @earlier_markets.push(replace(edit @world.market, before.market))
-  }
-
   act
 }
 
@@ -400,8 +364,7 @@ pub fn Game.play_day(edit self) {
   tomorrow = luck.on_later_day(@seed, day + 1)
   @conditions = tomorrow.conditions
   @world.market.admit_new_stalls(day + 1)
-  @earlier_markets.clear()
+  @traders.next_day(tomorrow.firmness, @world.market)
   @steps.clear()
   @plan.clear_today()
-  for index, edit talks in @talks { talks.next_day(tomorrow.firmness[index]) }
 }

@@ -56,7 +56,7 @@ test "a seed's first morning has its own history, forecast and traders" {
   game = Game.new(seed)
   expect game.last_evening.log.complaints.total() == complaints
   expect game.conditions.weather == weather
-  expect game.talks.map(talks => Int(talks.firmness)) == firmness
+  expect Stall.all.map(stall => Int(game.traders.talks_with(stall).firmness)) == firmness
 }
 
 test "the chips come on day 8 and the ices on day 15" {
@@ -74,7 +74,7 @@ test "the chips come on day 8 and the ices on day 15" {
 fn expect_lowest_prices(game: Game, edit lowest: Map<(Stall, Patch), Int>) {
   (market, droppings) = (game.world.market, game.world.droppings)
   for pitch in market.pitches {
-    if game.talks_with(pitch.stall).stage != :fresh { continue }
+    if game.traders.talks_with(pitch.stall).stage != :fresh { continue }
     for to in square.patches.filter(patch => market.is_free(patch)) {
       now = haggling.compensation(market, droppings, pitch, to)
       edit price = lowest.get_or_insert((pitch.stall, to), now)

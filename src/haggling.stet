@@ -1,4 +1,6 @@
-// What a trader wants for moving, and how they answer an offer.
+// What a trader wants for moving, and how they answer an offer. A price is fixed in three steps:
+// `compensation` values the move in one layout of the stalls, `Traders` takes the lowest value that
+// it has had this morning, and `Talks` adds any grudge and comes down after a first offer.
 import random { Rng }
 import ./droppings { Droppings }
 import ./square { Landmark, Patch, distance }
@@ -113,4 +115,92 @@ pub fn Talks.answer(edit self, compensation: Size, offer: Size) -> Reply {
   if 2 * offer >= least { return :walks_off }
   @grudge += grudge_per_insult
   :insulted
+}
+
+// All the traders, and what they remember of this morning.
+pub type Traders {
+  talks: List<Talks>,  // for each stall
+  // Each layout that the stalls have had since dawn. None is dropped before the day is played, so
+  // no price rises. Taking back a deal only returns to a layout that's already here.
+  pub readonly layouts: List<Market>,
+}
+  claim @talks.size == Stall.all.size
+
+pub fn Traders.new(firmness: [Firmness], take market: Market) -> Traders {
+  proved require firmness.size == Stall.all.size
+
+  Traders { talks: firmness.map(Talks.new), layouts: [market] }
+}
+
+// Prices are worked out afresh each morning. Only grudges last.
+pub fn Traders.next_day(edit self, firmness: [Firmness], take market: Market) {
+  for index, edit talks in @talks { talks.next_day(firmness[index]) }
+  @layouts = [market]
+}
+
+pub spec fn Traders.firmness(self) -> [Firmness] { @talks.map(talks => talks.firmness) }
+
+pub fn Traders.talks_with(self, stall: Stall) -> read Talks { @talks[Int(stall)] }
+
+pub fn Traders.is_talking(self, stall: Stall) -> Bool { @talks_with(stall).stage != :finished }
+
+// The least that would have made up for the move at any time this morning when the patch was free.
+fn Traders.lowest_compensation(self, droppings: Droppings, pitch: Pitch, to: Patch) -> Size {
+  @layouts
+      .filter(market => market.is_free(to))
+      .map(market => compensation(market, droppings, pitch, to))
+      .min()
+    else panic("a trader only discusses a free patch")
+}
+
+// Whether this sum meets the trader's price, by some layout of this morning's with the patch free.
+pub spec fn Traders.has_promised(
+  self,
+  droppings: Droppings,
+  pitch: Pitch,
+  to: Patch,
+  pounds: Int,
+) -> Bool {
+  any market in @layouts {
+    owed = compensation(market, droppings, pitch, to)
+    market.is_free(to) and @talks[Int(pitch.stall)].is_met_by(owed, pounds)
+  }
+}
+
+// Whether no trader has begun talking again, and each who's still talking has kept every promise,
+// even for a patch that's taken just now, since undo may free it.
+pub spec fn Traders.has_kept_promises_of(self, before: Traders, droppings: Droppings) -> Bool {
+  (every stall: Stall { before.is_talking(stall) or not @is_talking(stall) })
+    and every pitch: Pitch, to: Patch, pounds: Int {
+      if @is_talking(pitch.stall) and before.has_promised(droppings, pitch, to, pounds) {
+        @has_promised(droppings, pitch, to, pounds)
+      }
+    }
+}
+
+pub fn Traders.asking_price(self, droppings: Droppings, pitch: Pitch, to: Patch) -> Int {
+  // The price of a patch is the least that has been promised for it.
+  claim every pounds: Int {
+    @has_promised(droppings, pitch, to, pounds) == (result <= pounds)
+  }
+
+  @talks_with(pitch.stall).asking(@lowest_compensation(droppings, pitch, to))
+}
+
+// If it's a deal, the trader moves the stall.
+pub fn Traders.answer(
+  edit self,
+  edit market: Market,
+  droppings: Droppings,
+  pitch: Pitch,
+  to: Patch,
+  offer: Size,
+) -> Reply {
+  reply = @talks[Int(pitch.stall)].answer(@lowest_compensation(droppings, pitch, to), offer)
+  if reply == :deal {
+    market.move(pitch.stall, to)
+    @layouts.push(market)
+  }
+
+  reply
 }

@@ -276,7 +276,7 @@ test "a trader takes any price that they've named that morning" (
   }
 
   for (stall, patch, price) in named {
-    is_talking = game.talks_with(stall).stage != :finished
+    is_talking = game.traders.talks_with(stall).stage != :finished
     if not is_talking or not game.world.market.is_free(patch) or price > game.purse { continue }
     var trial = copy game
     reply = respond(edit trial, "offer {stall.name} {patch_name(patch)} {price}").text
@@ -285,7 +285,7 @@ test "a trader takes any price that they've named that morning" (
 }
 
 fn luck_today(game: Game) -> (calendar.Weather, List<Int>) {
-  (game.conditions.weather, Stall.all.map(stall => Int(game.talks_with(stall).firmness)))
+  (game.conditions.weather, Stall.all.map(stall => Int(game.traders.talks_with(stall).firmness)))
 }
 
 test "whatever the orders, a seed has the same weather and equally firm traders" (
@@ -447,12 +447,12 @@ fn turn_line(turn: Turn) -> Text {
 
 // Types undo, and checks it against a copy of the game from before the slip.
 fn expect_undone(edit game: Game, before: Game) {
-  talks = Stall.all.map(stall => copy game.talks_with(stall))
+  talks = Stall.all.map(stall => copy game.traders.talks_with(stall))
   was_order = game.world.market == before.world.market
   expect respond(edit game, "undo").text.starts_with("Taken back.\n") == was_order
   expect game.plan.standing == before.plan.standing and game.plan.today() == before.plan.today()
   expect game.world == before.world and game.purse == before.purse
-  expect Stall.all.map(stall => copy game.talks_with(stall)) == talks
+  expect Stall.all.map(stall => copy game.traders.talks_with(stall)) == talks
 
   var with_slip = copy game, without_it = copy before
   expect respond(edit with_slip, "go") == respond(edit without_it, "go")
