@@ -29,26 +29,25 @@ pub fn Mess.eyesore(self) -> Int { max(@points() - overlooked_mess, 0) }
 // One day's complaints. Each is filed by its place, its hour and its main cause.
 pub type Complaints {
   annoyance: [Int; patch_count],
-  pub readonly by_patch: [Int; patch_count],
-  pub readonly by_hour: [Int; hour_count],
   pub readonly by_patch_and_hour: [[Int; hour_count]; patch_count],
   pub readonly by_cause: [Int; Cause.all.size],
 }
-  // A patch's hours add up to its day, and an hour's patches to the whole square's hour.
-  claim every patch: Patch { @by_patch_and_hour[patch].sum() == @by_patch[patch] }
-  claim every at in 0..hour_count { @by_patch_and_hour.sum(hours => hours[at]) == @by_hour[at] }
 
 pub fn Complaints.new() -> Complaints {
   Complaints {
     annoyance: [0; patch_count],
-    by_patch: [0; patch_count],
-    by_hour: [0; hour_count],
     by_patch_and_hour: [[0; hour_count]; patch_count],
     by_cause: [0; Cause.all.size],
   }
 }
 
-pub fn Complaints.total(self) -> Int { @by_patch.sum() }
+pub fn Complaints.on(self, patch: Patch) -> Int { @by_patch_and_hour[patch].sum() }
+
+pub fn Complaints.during(self, hour: Hour) -> Int {
+  @by_patch_and_hour.sum(hours => hours[hour - opening])
+}
+
+pub fn Complaints.total(self) -> Int { @by_patch_and_hour.sum(hours => hours.sum()) }
 
 pub fn Complaints.look_at(edit self, patch: Patch, hour: Hour, mess: Mess) {
   @annoyance[patch] += mess.eyesore() * square.footfall(patch)
@@ -56,8 +55,6 @@ pub fn Complaints.look_at(edit self, patch: Patch, hour: Hour, mess: Mess) {
   @annoyance[patch] %= annoyance_per_complaint
 
   cause = Cause.all.max_by(cause => mess.weight(cause)) else panic("there are causes")
-  @by_patch[patch] += count
-  @by_hour[hour - opening] += count
   @by_patch_and_hour[patch][hour - opening] += count
   @by_cause[Int(cause)] += count
 }

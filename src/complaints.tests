@@ -29,5 +29,7 @@ test "each complaint is filed once each way" (looks: List<(Patch, Hour, u8, u8)>
     complaints.look_at(patch, hour, Mess { ..clean, crumbs, droppings })
   }
 
-  expect complaints.total() == complaints.by_hour.sum() == complaints.by_cause.sum()
+  by_hour = List.filled_by(hour_count, index => complaints.during(opening + index))
+  expect complaints.total() == by_hour.sum() == complaints.by_cause.sum()
+  expect complaints.total() == square.patches.sum(patch => complaints.on(patch))
 }

@@ -12,11 +12,12 @@ import ./sweepers { Sweeper }
 import ./world { DayLog, World }
 
 fn complaint_account(log: DayLog) -> Text {
-  if log.complaints.total() == 0 { return "Complaints: not one." }
+  total = log.complaints.total()
+  if total == 0 { return "Complaints: not one." }
   causes = Cause.all
     .filter(cause => log.complaints.by_cause[Int(cause)] > 0)
     .map(cause => "{log.complaints.by_cause[Int(cause)]} about {cause.name}")
-  "Complaints: {log.complaints.total()} ({causes.join(", ")}).\n{worst_patches(log)}"
+  "Complaints: {total} ({causes.join(", ")}).\n{worst_patches(log)}"
 }
 
 table how_often(sweeps: Int) -> Text {
@@ -29,8 +30,8 @@ table how_often(sweeps: Int) -> Text {
 // Names the patches that drew the most complaints, so that the player knows where to start.
 fn worst_patches(log: DayLog) -> Text {
   worst = square.patches
-    .filter(patch => log.complaints.by_patch[patch] > 0)
-    .sorted_by(patch => -log.complaints.by_patch[patch])
+    .filter(patch => log.complaints.on(patch) > 0)
+    .sorted_by(patch => -log.complaints.on(patch))
   named = worst.first_items(3).map(patch => {
     "{square.patch_name(patch)} ({how_often(log.sweeps.count(swept => swept == patch))})"
   })
@@ -67,7 +68,7 @@ fn charts(world: World, log: DayLog) -> Text {
   top = maps.side_by_side([
     maps.counts("CRUMBS lying", patch => world.ground[patch].crumbs),
     maps.counts("DROPPINGS", patch => world.droppings.on(patch)),
-    maps.counts("COMPLAINTS", patch => log.complaints.by_patch[patch]),
+    maps.counts("COMPLAINTS", patch => log.complaints.on(patch)),
   ])
   bottom = maps.side_by_side([
     maps.counts("WRAPPERS lying", patch => world.ground[patch].wrappers),
@@ -106,7 +107,7 @@ pub fn evening(game: Game) -> Text {
     },
     charts(world, log),
     maps.hourly("Hour", hour => hour),
-    maps.hourly("Complaints", hour => log.complaints.by_hour[hour - hours.opening]),
+    maps.hourly("Complaints", hour => log.complaints.during(hour)),
     "",
     complaint_account(log),
     scrap_account(litter.total(world.ground)),

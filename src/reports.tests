@@ -44,7 +44,7 @@ test "the evening's maps and totals are those of the square" {
   expect cells_of(report, "WRAPPERS") == drawn(patch => ground[patch].wrappers)
   expect cells_of(report, "EATEN") == drawn(patch => ground[patch].eaten)
   expect cells_of(report, "DROPPINGS") == drawn(patch => game.world.droppings.on(patch))
-  expect cells_of(report, "COMPLAINTS") == drawn(patch => log.complaints.by_patch[patch])
+  expect cells_of(report, "COMPLAINTS") == drawn(patch => log.complaints.on(patch))
   expect cells_of(report, "pigeons LET DOWN")
     == drawn(patch => visits.count(entry => entry.patch == patch and entry.outcome is :let_down(_)))
 

@@ -559,13 +559,14 @@ fn expect_true_looks(edit game: Game) {
     expect scraps(look)[1..] == [dropped.sum(), swept.sum(), eaten.sum(), lying]
     expect crumbs[11] == game.world.ground[patch].crumbs
     expect droppings[11] == game.world.droppings.on(patch)
-    expect complaints.sum() == log.complaints.by_patch[patch]
+    expect complaints.sum() == log.complaints.on(patch)
     expect visits.sum(counts => counts.sum()) == log.sweeps.count(place => place == patch)
   }
 
   for at, total in scraps(report) { expect shown.sum(look => scraps(look)[at]) == total }
-  for at, total in game.last_evening.log.complaints.by_hour {
-    expect shown.sum(look => row(look, "Complaints")[at]) == total
+  for hour in hours.opening..hours.closing {
+    expect shown.sum(look => row(look, "Complaints")[hour - 7])
+      == game.last_evening.log.complaints.during(hour)
   }
 }
 

@@ -182,9 +182,8 @@ test "people look at every patch once an hour" {
   // That's 50 points too many, so each look makes a complaint for each passer-by.
   complaints = world.run_day(Orders.new(), calendar.ordinary_day, edit rng).complaints
   for patch in square.patches {
-    expect complaints.by_patch[patch] >= 12 * square.footfall(patch)
-    expect complaints.by_patch[patch] == 12 * square.footfall(patch)
-      or world.droppings.on(patch) > 0
+    expect complaints.on(patch) >= 12 * square.footfall(patch)
+    expect complaints.on(patch) == 12 * square.footfall(patch) or world.droppings.on(patch) > 0
   }
 }
 
