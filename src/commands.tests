@@ -22,7 +22,8 @@ test "a mistake gets advice about the part that's wrong" {
   expect advice("round dot 9-12 A1") == "The sweepers are Ada, Bram and Cleo."
   expect advice("round ada 9-12 A1 H9") == "Patches run from A1 to G5."
 
-  when = each("6-9", "9-20", "9-9", "12-9", "9", "9-", "-9", "9-99999999999999999999")
+  when =
+    each("6-9", "9-20", "9-9", "12-9", "9", "9-", "-9", "9-0", "9-266", "9-99999999999999999999")
   expect advice("rest ada {when}").starts_with("Give whole hours from 7 to 19")
 }
 

@@ -14,10 +14,13 @@ pub data Span { from: Hour, until: Int } where from < until <= closing
 pub fn parse_span(word: Str) -> Span? {
   (first, some(second)) = word.cut('-') else return none
   from = try Hour.of(try first.parse_digits(10))
-  last = try Hour.of(Int(try u8.of(try second.parse_digits(10))) - 1)
-  if from <= last { Span { from, until: last + 1 } } else { none }
+  until = try second.parse_digits(10)
+  if from < until <= closing { Span { from, until } } else { none }
 }
+
+// How many quarters of an hour the market has been open when the clock strikes this hour.
+pub fn quarters_before(hour: Int) -> Int { (hour - opening) * quarters }
 
 pub data Time { hour: Hour, quarter: Int where 0 <= it < quarters }
 
-pub fn Time.quarters_since_opening(self) -> Int { (@hour - opening) * quarters + @quarter }
+pub fn Time.quarters_since_opening(self) -> Int { quarters_before(@hour) + @quarter }

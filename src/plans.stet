@@ -1,7 +1,7 @@
 // Describes the standing orders, and today's.
 import ./contract
 import ./game { Game }
-import ./hours { closing, opening, quarters }
+import ./hours { closing, opening, quarters_before }
 import ./orders { Orders }
 import ./square { Patch, patch_name }
 import ./sweepers { Crew, Rota, Sweeper }
@@ -15,7 +15,7 @@ fn rounds(rota: Rota) -> Text {
   var text = ""
   places = rota.route()
   for round in rota.rounds() {
-    walked = places[(round.from - opening) * quarters..(round.until - opening) * quarters]
+    walked = places[quarters_before(round.from)..quarters_before(round.until)]
     missed = round.stops.filter(stop => not walked.has(stop))
     span = "{round.from}-{round.until}"
     text.add("\n  {span.pad_start(5)}  {patch_list(round.stops)}")

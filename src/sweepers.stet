@@ -1,5 +1,5 @@
 // The three sweepers, and the rounds that they walk.
-import ./hours { Hour, Span, closing, hour_count, opening, quarters }
+import ./hours { Hour, Span, closing, hour_count, opening, quarters_before }
 import ./square { Patch }
 
 // In a quarter of an hour, a sweeper clears up to `broom` scraps and `brush` droppings. The wage is
@@ -36,7 +36,7 @@ spec fn is_same_loop(one: [Patch], other: [Patch]) -> Bool {
 fn Rota.stops_ahead(self, hour: Hour) -> List<Patch> {
   claim is_same_loop(result, @stops_at(hour))
 
-  stride = @strides()[(hour - opening) * quarters] else panic("the sweeper works in that hour")
+  stride = @strides()[quarters_before(hour)] else panic("the sweeper works in that hour")
   stops = @stops_at(hour)
   stops[stride.aim..] + stops[..stride.aim]
 }
@@ -111,13 +111,13 @@ pub fn Rota.rounds(self) -> List<Round> {
 // What the sweeper does in each quarter of an hour of the day, or none while they're off.
 // After time off they start at their first stop. From then on they take one step each quarter.
 fn Rota.strides(self) -> List<Stride?> {
-  var strides = List<Stride?>.filled(hour_count * quarters, none), place: Patch? = none
+  var strides = List<Stride?>.filled(quarters_before(closing), none), place: Patch? = none
   for round in @rounds() {
-    first = (round.from - opening) * quarters
+    first = quarters_before(round.from)
     if first > 0 { place = strides[first - 1]?.patch }
 
     var aim = 0
-    for tick in first..(round.until - opening) * quarters {
+    for tick in first..quarters_before(round.until) {
       stop = round.stops[aim]
       patch = if place is some(here) { square.step_toward(here, stop) } else { stop }
       strides[tick] = Stride { aim, patch }
@@ -134,8 +134,7 @@ pub fn Rota.route(self) -> List<Patch?> { @strides().map(stride => stride?.patch
 
 // The part of a route that's walked in this hour.
 pub fn during(route: [Patch?], hour: Hour) -> [Patch?] {
-  first = (hour - opening) * quarters
-  route[first..first + quarters]
+  route[quarters_before(hour)..quarters_before(hour + 1)]
 }
 
 // A copy of the crew shares each rota until it's changed.

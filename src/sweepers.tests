@@ -1,3 +1,5 @@
+import ./hours { quarters }
+
 fn rota_of(rounds: [(Hour, Int, Str)]) -> Rota {
   var rota = Rota.new()
   for (from, until, stops) in rounds {
@@ -86,7 +88,7 @@ test "ordering the very patches that would be walked anyway spoils no other hour
 ) {
   var rota = Rota.new()
   for job in jobs { rota.assign(job.span, job.stops()) }
-  places = rota.route()[(span.from - opening) * quarters..(span.until - opening) * quarters]
+  places = rota.route()[quarters_before(span.from)..quarters_before(span.until)]
   expect_no_harm(edit rota, span, places.filter_map(place => place))
 }
 
