@@ -3,7 +3,7 @@ import ./hours { Hour, closing, opening }
 import ./square { Patch, column_letters, columns, rows }
 import ./world { World }
 
-const plan_cell_width = 10
+const overview_cell_width = 10
 const count_cell_width = 3
 const hour_cell_width = 4
 const label_width = 14
@@ -24,7 +24,7 @@ fn grid(width: Int, cell: fn(Patch) -> Text) -> List<Text> {
   lines
 }
 
-fn plan_cell(world: World, patch: Patch) -> Text {
+fn overview_cell(world: World, patch: Patch) -> Text {
   perch = if square.is_perch(patch) { "^" } else { "" }
   if world.market.stall_at(patch) is some(stall) { return "{perch}{stall.name.upper_ascii()}" }
   landmark = square.landmark_at(patch) else return ".".repeat(square.footfall(patch))
@@ -35,11 +35,11 @@ fn bin_mark(bins: [Patch], patch: Patch) -> Str {
   if bins.has(patch) { "*" } else { " " }
 }
 
-pub fn plan(world: World, bins: [Patch]) -> Text {
+// The stalls, landmarks and bins, as the `map` command shows them.
+pub fn overview(world: World, bins: [Patch]) -> Text {
   legend = "  STALLS are in capitals, ^ is a perch and * a bin. More dots, more passers-by."
-  (grid(plan_cell_width, patch => plan_cell(world, patch) + bin_mark(bins, patch)) + [legend]).join(
-    "\n"
-  )
+  lines = grid(overview_cell_width, patch => overview_cell(world, patch) + bin_mark(bins, patch))
+  (lines + [legend]).join("\n")
 }
 
 // A cell has room for two characters, so 300 to 399 is shown as "3h", and 1,000 or more as "##".

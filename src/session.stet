@@ -27,7 +27,7 @@ pub fn welcome(game: Game) -> Text uses nothing {
     Pigeons eat crumbs for nothing, but they remember where and when they ate, and
     they foul whatever is beneath their perches. Sweepers shoo them off.
 
-    {maps.plan(game.world, game.plan.today().bins)}
+    {maps.overview(game.world, game.plan.today().bins)}
 
     The last keeper's orders stand until you change them:
     {plans.all_orders(game)}
@@ -66,7 +66,7 @@ fn help() -> Text {
 fn show(game: Game, query: Query) -> Text {
   match query {
     :help => help()
-    :map => maps.plan(game.world, game.plan.today().bins)
+    :map => maps.overview(game.world, game.plan.today().bins)
     :plan => plans.all_orders(game)
     :route => plans.route(game.plan.today().crew)
     :report => reports.evening(game)
