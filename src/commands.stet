@@ -30,12 +30,14 @@ pub type Command =
 
 pub data Mistake { advice: Text }
 
-pub table Verb | usage: Str             | purpose: Str {
+// The ways to write a command, as the help lists them. `verb` is the word that a form begins with.
+pub table Form | usage: Str             | purpose: Str                     | verb: Str = name {
   round        | "round ada 9-12 B4 C2" | "walk these stops in a loop, a patch every 15 minutes"
   rest         | "rest ada [9-12]"      | "give a sweeper these hours off, or the whole day"
   bin          | "bin E2"               | "hire a bin, which serves its patch and those beside it"
   unbin        | "unbin E2"             | "send a bin back"
   today        | "today rest ada"       | "give any of those four orders for today only"
+  today_clear  | "today clear"          | "go back to the standing orders" | "today"
   ask          | "ask bakery B1"        | "hear what a trader would want for moving there"
   offer        | "offer bakery B1 15"   | "offer pounds for it; they may take less than they ask"
   undo         | "undo"                 | "take back this morning's last order or deal"
@@ -52,6 +54,9 @@ pub table Verb | usage: Str             | purpose: Str {
   help         | "help"                 | "this list"
   quit         | "quit"                 | "leave the game"
 }
+
+// A verb's first form stands for all of them, and is the example after a mistake.
+fn first_form(verb: Str) -> Form? { Form.all.first_where(form => form.verb == verb) }
 
 fn patch(word: Str) -> Patch {
   square.parse_patch(word) else fail Mistake { advice: "Patches run from A1 to G5." }
@@ -82,8 +87,8 @@ fn span(word: Str) -> Span {
 
 fn miswritten(example: Str) -> Mistake { Mistake { advice: "Write it like this: {example}" } }
 
-fn order(verb: Verb, details: [Str], example: Str) -> Order {
-  match (verb, details) {
+fn order(form: Form, details: [Str], example: Str) -> Order {
+  match (form, details) {
     (:round, [who, when, _, ..]) =>
       :round(sweeper(who), span(when), details[2..].map(word => patch(word)))
     (:rest, [who]) => :rest(sweeper(who), Span { from: opening, until: closing })
@@ -97,14 +102,14 @@ fn order(verb: Verb, details: [Str], example: Str) -> Order {
 pub fn parse(line: Str) -> Command {
   lowered = line.lower_ascii()
   words = lowered.words().list()
-  verb = Verb.from_name(words.first() else "")
+  form = first_form(words.first() else "")
     else fail Mistake { advice: "That isn't a command. Type help to list them." }
-  match (verb, words[1..]) {
+  match (form, words[1..]) {
     (:round | :rest | :bin | :unbin, details) =>
-      :give(order(verb, details, verb.usage), :from_now_on)
+      :give(order(form, details, form.usage), :from_now_on)
     (:today, ["clear"]) => :clear_today
     (:today, [word, ..])
-      if Verb.from_name(word) is some(inner) and inner is :round | :rest | :bin | :unbin =>
+      if first_form(word) is some(inner) and inner is :round | :rest | :bin | :unbin =>
         :give(order(inner, words[2..], "today {inner.usage}"), :today_only)
     (:ask, [what, place]) => :show(:price(stall(what), patch(place)))
     (:offer, [what, place, amount]) => :offer(stall(what), patch(place), pounds(amount))
@@ -121,6 +126,6 @@ pub fn parse(line: Str) -> Command {
     (:map, []) => :show(:map)
     (:help, _) => :show(:help)
     (:quit, []) => :quit
-    else => fail miswritten(verb.usage)
+    else => fail miswritten(form.usage)
   }
 }

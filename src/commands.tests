@@ -11,13 +11,13 @@ expect parse("  Round ADA 9-12 b4\tC2 ")
 expect parse("rest cleo") == :give(:rest(:cleo, Span { from: 7, until: 19 }), :from_now_on)
 
 test "the examples in the help are accepted" {
-  usage = each(Verb.all).usage
+  usage = each(Form.all).usage
   expect advice(usage.replace("[", "").replace("]", "")) == "accepted"
   expect advice(usage.cut('[').0) == "accepted"
 }
 
 test "a mistake gets advice about the part that's wrong" {
-  expect advice(each("", "sweep")) == "That isn't a command. Type help to list them."
+  expect advice(each("", "sweep", "today_clear")) == "That isn't a command. Type help to list them."
   expect advice("round ada 9-12") == "Write it like this: round ada 9-12 B4 C2"
   expect advice("round dot 9-12 A1") == "The sweepers are Ada, Bram and Cleo."
   expect advice("round ada 9-12 A1 H9") == "Patches run from A1 to G5."

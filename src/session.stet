@@ -1,7 +1,7 @@
 // The conversation with the player: a line comes in, and text goes out.
 import ./bins
 import ./birdwatching
-import ./commands { Query, Verb }
+import ./commands { Form, Query }
 import ./complaints
 import ./contract
 import ./dialogue
@@ -38,17 +38,8 @@ pub fn welcome(game: Game) -> Text uses nothing {
     """
 }
 
-fn help_line(usage: Str, purpose: Str) -> Text { "  {usage.pad_end(22)}{purpose}" }
-
 fn help() -> Text {
-  var lines = List<Text>()
-  for verb in Verb.all {
-    lines.push(help_line(verb.usage, verb.purpose))
-    if verb == :today {
-      lines.push(help_line("today clear", "go back to the standing orders"))
-    }
-  }
-
+  lines = Form.all.map(form => "  {form.usage.pad_end(22)}{form.purpose}")
   """
     {lines.join("\n")}
 
