@@ -22,6 +22,8 @@ fn remark(stall: Stall, concern: Concern, is_better: Bool) -> Text {
 }
 
 pub fn quote(game: Game, pitch: Pitch, to: Patch) -> Text {
+  proved require game.world.market.is_free(to)
+
   stall = pitch.stall
   var lines: List<Text> = ["{stall.trader} looks over {patch_name(to)}."]
   for concern in Concern.all {

@@ -144,13 +144,19 @@ pub fn Traders.talks_with(self, stall: Stall) -> read Talks { @talks[Int(stall)]
 
 pub fn Traders.is_talking(self, stall: Stall) -> Bool { @talks_with(stall).stage != :finished }
 
+pub spec fn Traders.has_seen_free(self, patch: Patch) -> Bool {
+  any market in @layouts { market.is_free(patch) }
+}
+
 // The least that would have made up for the move at any time this morning when the patch was free.
 fn Traders.lowest_compensation(self, droppings: Droppings, pitch: Pitch, to: Patch) -> Size {
+  proved require @has_seen_free(to)
+
   @layouts
       .filter(market => market.is_free(to))
       .map(market => compensation(market, droppings, pitch, to))
       .min()
-    else panic("a trader only discusses a free patch")
+    else panic("the patch has been free")
 }
 
 // Whether this sum meets the trader's price, by some layout of this morning's with the patch free.
@@ -179,10 +185,7 @@ pub spec fn Traders.has_kept_promises_of(self, before: Traders, droppings: Dropp
 }
 
 pub fn Traders.asking_price(self, droppings: Droppings, pitch: Pitch, to: Patch) -> Int {
-  // The price of a patch is the least that has been promised for it.
-  claim every pounds: Int {
-    @has_promised(droppings, pitch, to, pounds) == (result <= pounds)
-  }
+  proved require @has_seen_free(to)
 
   @talks_with(pitch.stall).asking(@lowest_compensation(droppings, pitch, to))
 }
@@ -196,6 +199,8 @@ pub fn Traders.answer(
   to: Patch,
   offer: Size,
 ) -> Reply {
+  proved require @has_seen_free(to)
+
   reply = @talks[Int(pitch.stall)].answer(@lowest_compensation(droppings, pitch, to), offer)
   if reply == :deal {
     market.move(pitch.stall, to)

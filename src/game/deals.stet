@@ -24,6 +24,13 @@ pub fn Game.open_talks(self, stall: Stall, to: Patch) -> Pitch {
 }
 
 pub fn Game.asking_price(self, pitch: Pitch, to: Patch) -> Int {
+  proved require @world.market.is_free(to)
+
+  // The price of a free patch is the least that has been promised for it.
+  claim every pounds: Int {
+    @traders.has_promised(@world.droppings, pitch, to, pounds) == (result <= pounds)
+  }
+
   @traders.asking_price(@world.droppings, pitch, to)
 }
 
