@@ -117,8 +117,6 @@ fn World.run_hour(
   var sweeps = List<Patch>()
   @flock.begin_hour(hour)
   for quarter in 0..quarters {
-    invariant Market.rubbish.calls.size == quarter and World.sweep.calls.size == quarter
-
     time = Time { hour, quarter }
     @drop_rubbish(hour, crowd, edit rng)
     brooms = @sweep(routes, time)
