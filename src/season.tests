@@ -5,6 +5,7 @@ import ./game { Game }
 import ./hours { Hour }
 import ./mind { Choice }
 import ./orders { Orders }
+import ./player { game_after, say, say_all }
 import ./session { respond }
 import ./square { Patch, patch_name }
 import ./stalls { Stall }
@@ -33,7 +34,7 @@ fn typed(move: Move) -> Text {
   }
 }
 
-fn game_after(seed: Int, moves: [Move]) -> Game {
+fn game_with(seed: Int, moves: [Move]) -> Game {
   var game = Game.new(seed)
   for move in moves {
     if respond(edit game, typed(move)).is_last { break }
@@ -42,9 +43,7 @@ fn game_after(seed: Int, moves: [Move]) -> Game {
   game
 }
 
-fn rest_everyone(edit game: Game) {
-  for sweeper in Sweeper.all { _ = respond(edit game, typed(:rest(sweeper))) }
-}
+fn rest_everyone(edit game: Game) { say_all(edit game, ["rest ada", "rest bram", "rest cleo"]) }
 
 test "whatever the orders, the birds and the ground agree on every scrap" (
   seed: Int,
@@ -80,7 +79,7 @@ test "looking is free, and so is a mistake" (
   noise: Text,
 ) {
   set_time_limit(120s)
-  var game = game_after(seed, moves)
+  var game = game_with(seed, moves)
   before = copy game
   for line in [
     "plan",
@@ -110,12 +109,12 @@ test "no single day wipes out a habit, even if every stall has gone elsewhere" {
   var game = Game.new(each(1..=3))
   before = copy game.world.flock
   for (stall, to) in [("bakery", "B1"), ("fruit", "B5"), ("noodles", "F5"), ("flowers", "D1")] {
-    expect respond(edit game, "offer {stall} {to} 35").text.contains("shakes on")
+    expect say(edit game, "offer {stall} {to} 35").contains("shakes on")
   }
 
   rest_everyone(edit game)
-  _ = respond(edit game, "round cleo 7-8 C2")
-  _ = respond(edit game, "go")
+  _ = say(edit game, "round cleo 7-8 C2")
+  _ = say(edit game, "go")
   expect game.day() == 2
   for bird in game.world.flock.birds {
     was = before.named(bird.name) else continue
@@ -128,13 +127,9 @@ test "no single day wipes out a habit, even if every stall has gone elsewhere" {
 }
 
 test "the pigeons come to eat at the bakery's new pitch in README.md's first morning" {
-  var game = Game.new(1), eaten = 0
-  for line in ["round cleo 17-19 C3 B4 B5", "bin B4", "offer bakery B1 16"] {
-    _ = respond(edit game, line)
-  }
-
+  var game = game_after(["round cleo 17-19 C3 B4 B5", "bin B4", "offer bakery B1 16"]), eaten = 0
   for _ in 0..4 {
-    _ = respond(edit game, "go")
+    _ = say(edit game, "go")
     eaten += game.world.ground[square.at("B1")].eaten
   }
 
@@ -147,9 +142,9 @@ test "a bird only grows surer of a place and hour by eating there itself" (
   moves: List<Move>,
 ) {
   set_time_limit(120s)
-  var game = game_after(seed, moves)
+  var game = game_with(seed, moves)
   before = copy game.world.flock
-  _ = respond(edit game, "go")
+  _ = say(edit game, "go")
   for bird in game.world.flock.birds {
     for patch in square.patches {
       for hour in hours.opening..hours.closing {
@@ -187,7 +182,7 @@ test "whatever the orders, I pay what I was told" (seed: Int, moves: List<Move>)
     if move == :undo and earlier.is_empty() and game.day() == 1 { continue }  // The rests stay.
 
     cost = wages.sum(hours => hours.sum()) + 3 * bins.size
-    plan = respond(edit game, "plan").text
+    plan = say(edit game, "plan")
     expect number_after(plan, "A day costs £") == cost and number_after(plan, "You have £") == purse
 
     answer = respond(edit game, typed(move))
@@ -227,18 +222,18 @@ test "a trader takes the price that they've just named" (
   first_offer: u8?,
 ) {
   set_time_limit(120s)
-  var game = game_after(seed, moves)
+  var game = game_with(seed, moves)
   move = "{stall.name} {patch_name(patch)}"
-  if first_offer is some(pounds) { _ = respond(edit game, "offer {move} {pounds % 20}") }
+  if first_offer is some(pounds) { _ = say(edit game, "offer {move} {pounds % 20}") }
 
-  quote = respond(edit game, "ask {move}").text
+  quote = say(edit game, "ask {move}")
   if not quote.contains("To close the deal") { return }
   (price, purse) = (number_after(quote, "offer {move} "), game.purse)
   expect quote.contains(if price == 0 { "I'd go for nothing." } else { "I'd want £{price}." })
   if price > purse { return }
 
   others = game.world.market.pitches.filter(pitch => pitch.stall != stall)
-  expect respond(edit game, "offer {move} {price}").text.contains("shakes on £{price},")
+  expect say(edit game, "offer {move} {price}").contains("shakes on £{price},")
   expect game.purse == purse - price and game.world.market.pitch_of(stall)?.patch == patch
   expect game.world.market.pitches.filter(pitch => pitch.stall != stall) == others
 }
@@ -263,13 +258,13 @@ test "a trader takes any price that they've named that morning" (
     for stall in Stall.all {
       for patch in square.patches {
         move = "{stall.name} {patch_name(patch)}"
-        quote = respond(edit game, "ask {move}").text
+        quote = say(edit game, "ask {move}")
         if not quote.contains("To close the deal") { continue }
         named.add((stall, patch, number_after(quote, "offer {move} ")))
       }
     }
 
-    reply = respond(edit game, dealing_line(dealing)).text
+    reply = say(edit game, dealing_line(dealing))
     if dealing is :bid(bid) and reply.contains("Make it") {
       named.add((bid.stall, bid.patch, number_after(reply, "Make it £")))
     }
@@ -279,7 +274,7 @@ test "a trader takes any price that they've named that morning" (
     is_talking = game.traders.talks_with(stall).stage != :finished
     if not is_talking or not game.world.market.is_free(patch) or price > game.purse { continue }
     var trial = copy game
-    reply = respond(edit trial, "offer {stall.name} {patch_name(patch)} {price}").text
+    reply = say(edit trial, "offer {stall.name} {patch_name(patch)} {price}")
     expect reply.contains("shakes on £{price},")
   }
 }
@@ -346,21 +341,20 @@ test "an order for today does what it would without that word, and is gone next 
 ) {
   set_time_limit(120s)
   var game = Game.new(seed)
-  if is_short_of_money { _ = respond(edit game, "offer bakery B1 110") }
+  if is_short_of_money { _ = say(edit game, "offer bakery B1 110") }
   for steps in mornings {
     // Neither of these games hears the word: one gets today's orders too, and the other doesn't.
     var with_them = copy game, without_them = copy game
     for step in steps {
       before = copy game
-      answer = respond(edit game, step_line(step)).text
+      answer = say(edit game, step_line(step))
       match step {
         :standing(job) => {
-          today = respond(edit with_them, job_line(job)).text
-          other_days = respond(edit without_them, job_line(job)).text
+          today = say(edit with_them, job_line(job))
+          other_days = say(edit without_them, job_line(job))
           expect is_refusal(answer) == (is_refusal(today) and is_refusal(other_days))
         }
-        :today(job) =>
-          expect is_refusal(answer) == is_refusal(respond(edit with_them, job_line(job)).text)
+        :today(job) => expect is_refusal(answer) == is_refusal(say(edit with_them, job_line(job)))
         :clear => with_them = copy without_them
       }
 
@@ -371,9 +365,8 @@ test "an order for today does what it would without that word, and is gone next 
       expect respond(edit game, line) == respond(edit with_them, line)
     }
 
-    plan = respond(edit game, "plan").text
-    (today, other_days) =
-      (respond(edit with_them, "plan").text, respond(edit without_them, "plan").text)
+    plan = say(edit game, "plan")
+    (today, other_days) = (say(edit with_them, "plan"), say(edit without_them, "plan"))
     if today == other_days {
       expect plan == today
     } else {
@@ -386,7 +379,7 @@ test "an order for today does what it would without that word, and is gone next 
     expect game.world == with_them.world and game.last_evening == with_them.last_evening
     expect game.plan.standing == without_them.plan.standing
     if game.day() == day {  // The purse couldn't cover it.
-      expect respond(edit game, "plan").text == plan
+      expect say(edit game, "plan") == plan
       return
     }
 
@@ -422,10 +415,10 @@ test "however I arrived at my orders, they play as they would if I had typed in 
   set_time_limit(120s)
   var game = Game.new(seed), retyped = copy game
   for steps in mornings {
-    for step in steps { _ = respond(edit game, step_line(step)) }
-    plan = respond(edit game, "plan").text
-    for line in lines_for(plan, retyped.plan.standing.bins) { _ = respond(edit retyped, line) }
-    expect respond(edit retyped, "plan").text == plan
+    say_all(edit game, steps.map(step_line))
+    plan = say(edit game, "plan")
+    say_all(edit retyped, lines_for(plan, retyped.plan.standing.bins))
+    expect say(edit retyped, "plan") == plan
 
     day = game.day()
     expect respond(edit game, "go") == respond(edit retyped, "go")
@@ -449,7 +442,7 @@ fn turn_line(turn: Turn) -> Text {
 fn expect_undone(edit game: Game, before: Game) {
   talks = Stall.all.map(stall => copy game.traders.talks_with(stall))
   was_order = game.world.market == before.world.market
-  expect respond(edit game, "undo").text.starts_with("Taken back.\n") == was_order
+  expect say(edit game, "undo").starts_with("Taken back.\n") == was_order
   expect game.plan.standing == before.plan.standing and game.plan.today() == before.plan.today()
   expect game.world == before.world and game.purse == before.purse
   expect Stall.all.map(stall => copy game.traders.talks_with(stall)) == talks
@@ -482,7 +475,7 @@ test "undo goes back to before each of this morning's orders and deals, and no f
   }
 
   while earlier.pop() is some(before) { expect_undone(edit game, before) }
-  expect respond(edit game, "undo").text == "There's nothing to undo this morning."
+  expect say(edit game, "undo") == "There's nothing to undo this morning."
 }
 
 test "the sweepers walk the route that I was shown" (
@@ -491,10 +484,10 @@ test "the sweepers walk the route that I was shown" (
   steps: List<Step>,
 ) {
   set_time_limit(120s)
-  var game = game_after(seed, moves)
-  for step in steps { _ = respond(edit game, step_line(step)) }
-  (day, shown) = (game.day(), respond(edit game, "route").text)
-  _ = respond(edit game, "go")
+  var game = game_with(seed, moves)
+  say_all(edit game, steps.map(step_line))
+  (day, shown) = (game.day(), say(edit game, "route"))
+  _ = say(edit game, "go")
   if game.day() == day { return }  // The purse couldn't cover it.
 
   var places = List<Patch>()
@@ -527,12 +520,12 @@ fn scraps(text: Str) -> List<Int> {
 }
 
 fn looks(edit game: Game) -> List<Text> {
-  square.patches.map(patch => respond(edit game, "look {patch_name(patch)}").text)
+  square.patches.map(patch => say(edit game, "look {patch_name(patch)}"))
 }
 
 // Checks what `look` prints for every patch against itself, the birds' diaries and the report.
 fn expect_true_looks(edit game: Game) {
-  (report, shown) = (respond(edit game, "report").text, looks(edit game))
+  (report, shown) = (say(edit game, "report"), looks(edit game))
   diaries = game.world.flock.birds.flat_map(bird => bird.diary)
   for patch, look in shown {
     (dropped, eaten, swept) = (row(look, "Dropped"), row(look, "Eaten"), row(look, "Swept"))
@@ -575,7 +568,7 @@ test "whatever the orders, each hour balances, and the looks add up to the repor
   moves: List<Move>,
 ) {
   set_time_limit(120s)
-  var game = game_after(seed, moves)
+  var game = game_with(seed, moves)
   expect_true_looks(edit game)
 }
 
@@ -600,8 +593,8 @@ test "nothing that I do in the morning changes a look" (
   set_time_limit(120s)
   var game = Game.new(seed)
   before = looks(edit game)
-  for move in moves.filter(move => move != :go) { _ = respond(edit game, typed(move)) }
-  for step in steps { _ = respond(edit game, step_line(step)) }
+  say_all(edit game, moves.filter(move => move != :go).map(typed))
+  say_all(edit game, steps.map(step_line))
   expect looks(edit game) == before
 }
 
@@ -609,11 +602,11 @@ test "the guests at 11:00 found what a look has under 10" {
   var game = Game.new(each(1..=3))
   while game.day() <= 6 {
     if game.day() == 6 { rest_everyone(edit game) }
-    _ = respond(edit game, "go")
+    _ = say(edit game, "go")
   }
 
   (_, found) = game.last_evening.log.occasion else panic("the wedding is on day 6")
-  look = respond(edit game, "look C1").text
+  look = say(edit game, "look C1")
   expect ["Crumbs lying", "Wrappers lying", "Droppings", "Mess"].map(
     title => row(look, title)[10 - 7]
   ) == [found.crumbs, found.wrappers, found.droppings, found.points()]

@@ -1,8 +1,7 @@
-fn say(edit game: Game, line: Str) -> Text { respond(edit game, line).text }
+import ./player { game_after, last_answer, say, say_all }
 
 test "a round is confirmed, with any stop that's too far" {
-  var game = Game.new(1)
-  _ = say(edit game, "rest ada")
+  var game = game_after(["rest ada"])
   expect say(edit game, "round ada 9-10 A1 G5").contains(" 9-10  A1 G5  (no time to reach G5)\n")
   expect say(edit game, "rest ada 8-12").contains("\n  off all day\n")
 }
@@ -20,7 +19,7 @@ test "a patch holds one bin, which shows on the map and in the evening" {
 test "new orders don't rewrite last evening's report" {
   var game = Game.new(1)
   report = say(edit game, "report")
-  for order in ["unbin e2", "bin a1", "rest ada"] { _ = say(edit game, order) }
+  say_all(edit game, ["unbin e2", "bin a1", "rest ada"])
   expect say(edit game, "report") == report
 }
 
@@ -57,13 +56,6 @@ test "every pigeon on the roll can be watched" {
 
   expect say(edit game, "watch nobody") == "No pigeon has that name. Type birds to list them."
   expect say(edit game, "habits").contains("\nC2 ")
-}
-
-// The answer to the last of these lines, in a new game with seed 1.
-fn last_answer(lines: [Str]) -> Text {
-  var game = Game.new(1), answer = ""
-  for line in lines { answer = say(edit game, line) }
-  answer
 }
 
 test "a trader takes the price that was named, though a rival has since moved next door" {
@@ -135,9 +127,8 @@ test "a price doesn't reserve a patch" {
 }
 
 // The forecasts for days 2 to 4 with seed 1, and then the answer to an offer on day 4.
-fn luck_after(first_orders: [Str]) -> List<Text> {
-  var game = Game.new(1), heard = List<Text>()
-  for order in first_orders { _ = say(edit game, order) }
+fn luck_after(first_orders: [Text]) -> List<Text> {
+  var game = game_after(first_orders), heard = List<Text>()
   for _ in 0..3 {
     heard.extend(
       say(edit game, "go")
@@ -369,10 +360,7 @@ test "a bin or an unbin is refused only if it would change nothing" {
 test "today's orders are planned, mapped, played and reported on, and are gone next morning" {
   var game = Game.new(1)
   standing = say(edit game, "plan")
-  for line in ["today round bram 10-11 C1", "today bin B4", "today unbin E2"] {
-    _ = say(edit game, line)
-  }
-
+  say_all(edit game, ["today round bram 10-11 C1", "today bin B4", "today unbin E2"])
   expect say(edit game, "plan") == """
     Ada (£3 an hour; clears 12 scraps and 2 droppings from a patch)
       10-13  B1 D1 D2 E2 F2 E3 E4 D4 B4 B3
@@ -407,7 +395,7 @@ test "today's orders are planned, mapped, played and reported on, and are gone n
 test "go charges for today's orders, which stay if it's refused" {
   var game = Game.new(1)
   standing = say(edit game, "plan")
-  for line in ["offer bakery B1 110", "today bin A1"] { _ = say(edit game, line) }
+  say_all(edit game, ["offer bakery B1 110", "today bin A1"])
   expect say(edit game, "go")
     == "That would cost £44, and you have only £40. Rest a sweeper or send back a bin."
   expect say(edit game, "today rest cleo 15-17") == """
@@ -477,8 +465,7 @@ test "the help names the very patches that have seats" {
 }
 
 test "a bin that's hired again for today keeps its place, that day and the next" {
-  var game = Game.new(1)
-  for line in ["today unbin E2", "today bin E2"] { _ = say(edit game, line) }
+  var game = game_after(["today unbin E2", "today bin E2"])
   evening = say(edit game, "go")
   expect evening == last_answer(["unbin E2", "bin E2", "go"]) and evening == last_answer(["go"])
   expect game.last_evening.log.bins.map(bin => patch_name(bin.patch)) == ["E2", "C3"]
@@ -492,7 +479,7 @@ const nothing_to_undo = "There's nothing to undo this morning."
 test "undo takes back one order after another, as far as the start of the morning" {
   var game = Game.new(1)
   expect say(edit game, "undo") == nothing_to_undo
-  for line in ["round bram 9-19 A1", "bin B4"] { _ = say(edit game, line) }
+  say_all(edit game, ["round bram 9-19 A1", "bin B4"])
   expect say(edit game, "undo") == """
     Taken back.
     Bins: E2 C3
@@ -510,8 +497,7 @@ test "undo takes back one order after another, as far as the start of the mornin
 }
 
 test "undo brings back today's orders, and shows the whole plan after today clear" {
-  var game = Game.new(1)
-  for line in ["today rest ada", "round ada 11-12 C1", "today clear"] { _ = say(edit game, line) }
+  var game = game_after(["today rest ada", "round ada 11-12 C1", "today clear"])
   expect say(edit game, "undo") == """
     Taken back.
     Ada (£3 an hour; clears 12 scraps and 2 droppings from a patch)
@@ -547,11 +533,7 @@ test "undo brings back today's orders, and shows the whole plan after today clea
 }
 
 test "undo counts an order that changed nothing, but no refusal, mistake or look" {
-  var game = Game.new(1)
-  for line in ["today bin B4", "bin B4", "bin B4", "rest cleo 7-9", "bin Z9", "look A1"] {
-    _ = say(edit game, line)
-  }
-
+  var game = game_after(["today bin B4", "bin B4", "bin B4", "rest cleo 7-9", "bin Z9", "look A1"])
   expect say(edit game, "undo") == """
     Taken back.
     Cleo (£2 an hour; clears 5 scraps and 1 dropping from a patch)
@@ -574,8 +556,7 @@ test "undo counts an order that changed nothing, but no refusal, mistake or look
 }
 
 test "a bin that undo brings back keeps its place" {
-  var game = Game.new(1)
-  for line in [each("unbin E2", "today unbin E2"), "undo"] { _ = say(edit game, line) }
+  var game = game_after([each("unbin E2", "today unbin E2"), "undo"])
   expect say(edit game, "go") == last_answer(["go"])
   expect game.last_evening.log.bins.map(bin => patch_name(bin.patch)) == ["E2", "C3"]
 }
@@ -601,10 +582,7 @@ test "undo takes back a deal, but the trader has still done talking" {
 test "deals and orders are taken back in turn, even a deal for nothing" {
   var game = Game.new(1)
   stalls = say(edit game, "stalls")
-  for line in ["offer fruit A3 0", "today rest cleo", "offer bakery C4 18"] {
-    _ = say(edit game, line)
-  }
-
+  say_all(edit game, ["offer fruit A3 0", "today rest cleo", "offer bakery C4 18"])
   expect say(edit game, "undo") == """
     Mrs Okafor wheels the stall back to C2, and returns your £18.
     Today costs £33: £27 in wages and £6 for bins. You have £150.
@@ -624,8 +602,7 @@ test "deals and orders are taken back in turn, even a deal for nothing" {
 }
 
 test "undo passes over an insult, which isn't forgotten" {
-  var game = Game.new(1)
-  _ = say(edit game, "offer bakery B1 16")
+  var game = game_after(["offer bakery B1 16"])
   expect say(edit game, "offer noodles A1 1").starts_with("Mr Lin is insulted")
   expect say(edit game, "undo").starts_with("Mrs Okafor wheels the stall back to C2,")
   expect say(edit game, "ask noodles A1") == "Mr Lin has done enough talking for today."
@@ -636,8 +613,7 @@ test "undo passes over an insult, which isn't forgotten" {
 }
 
 test "undo passes over a counter-offer, which stands" {
-  var game = Game.new(1)
-  _ = say(edit game, "bin A1")
+  var game = game_after(["bin A1"])
   expect say(edit game, "offer bakery B1 9").contains("Make it £14.")
   expect say(edit game, "undo").starts_with("Taken back.\nBins: E2 C3\n")
   expect say(edit game, "ask bakery B1").ends_with("offer bakery B1 14")
@@ -645,11 +621,7 @@ test "undo passes over a counter-offer, which stands" {
 }
 
 test "the evening is as if the slips had never been made, and then nothing can be taken back" {
-  var game = Game.new(1)
-  for line in ["unbin E2", "offer bakery B1 16", "rest bram", "undo", "undo", "undo"] {
-    _ = say(edit game, line)
-  }
-
+  var game = game_after(["unbin E2", "offer bakery B1 16", "rest bram", "undo", "undo", "undo"])
   _ = say(edit game, "today rest ada")
   evening = say(edit game, "go")
   expect evening == last_answer(["today rest ada", "go"])
@@ -664,8 +636,7 @@ test "the evening is as if the slips had never been made, and then nothing can b
 }
 
 test "a refused go leaves the morning's deals there to undo" {
-  var game = Game.new(1)
-  _ = say(edit game, "offer bakery B1 120")
+  var game = game_after(["offer bakery B1 120"])
   expect say(edit game, "go").starts_with("That would cost £41, and you have only £30.")
   expect say(edit game, "undo") == """
     Mrs Okafor wheels the stall back to C2, and returns your £120.
@@ -740,8 +711,7 @@ test "after the new hours, a sweeper walks a step at a time to the stop that was
 }
 
 test "after time off, a sweeper starts on the stop that was ahead" {
-  var game = Game.new(1)
-  _ = say(edit game, "round cleo 7-11 A1 G1")
+  var game = game_after(["round cleo 7-11 A1 G1"])
   expect say(edit game, "rest cleo 7-8").contains("\n   8-11  G1 A1\n")
   expect say(edit game, "rest ada 11-12")
     .contains("\n  12-13  D4 B4 B3 B1 D1 D2 E2 F2 E3 E4  (no time to reach B1 D1 D2 E2 F2 E3 E4)\n")
@@ -765,8 +735,7 @@ test "after time off, a sweeper starts on the stop that was ahead" {
 }
 
 test "the standing orders and today's each carry on by their own route" {
-  var game = Game.new(1)
-  _ = say(edit game, "today round cleo 13-17 A1 G1")
+  var game = game_after(["today round cleo 13-17 A1 G1"])
   expect say(edit game, "round cleo 13-14 D4") == """
     Cleo (£2 an hour; clears 5 scraps and 1 dropping from a patch)
       13-14  D4
