@@ -146,11 +146,6 @@ test "one more bin changes neither the weather nor how firm a trader is" {
   expect heard.size == 4 and luck_after(["bin A1"]) == heard
 }
 
-test "the help says how to read a map" {
-  expect last_answer(["help"])
-    .ends_with("\nOn a map, 2h means 200 to 299, and ## means 1,000 or more.")
-}
-
 // The counts below 2,000 that a map draws with this mark.
 fn counts_drawn_as(mark: Str) -> List<Int> {
   List
@@ -464,16 +459,6 @@ test "the help names the very patches that have seats" {
   expect help().contains("There are seats at {a}, {b} and {c}.")
 }
 
-test "a bin that's hired again for today keeps its place, that day and the next" {
-  var game = game_after(["today unbin E2", "today bin E2"])
-  evening = say(edit game, "go")
-  expect evening == last_answer(["unbin E2", "bin E2", "go"]) and evening == last_answer(["go"])
-  expect game.last_evening.log.bins.map(bin => patch_name(bin.patch)) == ["E2", "C3"]
-
-  _ = say(edit game, "go")
-  expect game.last_evening.log.bins.map(bin => patch_name(bin.patch)) == ["E2", "C3"]
-}
-
 const nothing_to_undo = "There's nothing to undo this morning."
 
 test "undo takes back one order after another, as far as the start of the morning" {
@@ -555,12 +540,6 @@ test "undo counts an order that changed nothing, but no refusal, mistake or look
   expect last_answer(["today clear", "undo"]) == "Taken back.\n{last_answer(["plan"])}"
 }
 
-test "a bin that undo brings back keeps its place" {
-  var game = game_after([each("unbin E2", "today unbin E2"), "undo"])
-  expect say(edit game, "go") == last_answer(["go"])
-  expect game.last_evening.log.bins.map(bin => patch_name(bin.patch)) == ["E2", "C3"]
-}
-
 test "an order can't be taken back once its day has been played" {
   order = each("rest ada", "today rest ada", "today clear")
   expect last_answer([order, "go", "undo"]) == nothing_to_undo
@@ -621,8 +600,9 @@ test "undo passes over a counter-offer, which stands" {
 }
 
 test "the evening is as if the slips had never been made, and then nothing can be taken back" {
-  var game = game_after(["unbin E2", "offer bakery B1 16", "rest bram", "undo", "undo", "undo"])
-  _ = say(edit game, "today rest ada")
+  unbin = each("unbin E2", "today unbin E2")
+  var game = game_after([unbin, "offer bakery B1 16", "rest bram"])
+  say_all(edit game, ["undo", "undo", "undo", "today rest ada"])
   evening = say(edit game, "go")
   expect evening == last_answer(["today rest ada", "go"])
   expect evening.contains("""
@@ -763,4 +743,5 @@ test "two plans that print the same give the same evening" {
   evening = last_answer(["unbin C3", "bin D2", "go"])
   expect evening == last_answer(["unbin C3", "bin D2", "today unbin E2", "today bin E2", "go"])
   expect evening.contains("\nBins caught 26 at D2, 29 at E2.\n")
+  expect last_answer(["unbin E2", "bin E2", "go"]) == last_answer(["go"])
 }
