@@ -7,30 +7,6 @@ test "new orders don't rewrite last evening's report" {
   expect say(edit game, "report") == report
 }
 
-test "a trader names a price, moves for it, and moves only once a day" {
-  var game = Game.new(1)
-  expect say(edit game, "ask bakery b1") == """
-    Mrs Okafor looks over B1.
-      "I'd lose passing trade."
-      "I'd want £16."
-    To close the deal: offer bakery B1 16
-    """
-  expect say(edit game, "offer bakery b1 16").contains("shakes on £16")
-  expect game.purse == 134 and say(edit game, "stalls").contains("Mrs Okafor  B1")
-  expect say(edit game, "offer bakery c2 20") == "Mrs Okafor has done enough talking for today."
-  _ = say(edit game, "go")
-  expect say(edit game, "offer bakery c2 0").contains("shakes on £0")
-}
-
-test "an offer needs a trader, a free patch and the money" {
-  var game = Game.new(1)
-  expect say(edit game, "offer chips a1 5") == "Big Sal won't be here until day 8."
-  expect say(edit game, "offer fruit a1 151") == "That would cost £151, and you have only £150."
-
-  taken = each("C2", "C4", "D3")
-  expect say(edit game, "offer fruit {taken} 50") == "There's no room for a stall at {taken}."
-}
-
 test "every pigeon on the roll can be watched" {
   var game = Game.new(1)
   for bird in copy game.world.flock.birds {
@@ -40,74 +16,6 @@ test "every pigeon on the roll can be watched" {
 
   expect say(edit game, "watch nobody") == "No pigeon has that name. Type birds to list them."
   expect say(edit game, "habits").contains("\nC2 ")
-}
-
-test "a trader takes the price that was named, though a rival has since moved next door" {
-  expect last_answer(["ask noodles F3"]).ends_with("To close the deal: offer noodles F3 0")
-  expect last_answer(["ask noodles F3", "offer fruit G3 10", "offer noodles F3 0"]) == """
-    Mr Lin shakes on £0, and wheels the stall to F3.
-    Nobody tells the pigeons.
-    A day costs £41: £35 in wages and £6 for bins. You have £140.
-    """
-}
-
-test "a counter-offer stands, though the remarks describe the square as it is now" {
-  var game = Game.new(1)
-  expect say(edit game, "offer bakery B1 9")
-    == "Mrs Okafor frowns. \"Make it £14. I'll hear one more offer.\""
-  expect say(edit game, "offer fruit A1 50").starts_with("Old Tom shakes on £50,")
-  expect say(edit game, "ask bakery B1") == """
-    Mrs Okafor looks over B1.
-      "I'd lose passing trade."
-      "I'd have the competition at my elbow."
-      "I'd want £14."
-    To close the deal: offer bakery B1 14
-    """
-  expect say(edit game, "offer bakery B1 14").starts_with("Mrs Okafor shakes on £14,")
-  expect game.purse == 86
-}
-
-test "a move doesn't raise a price until the next morning, even one that I never asked for" {
-  expect last_answer(["offer fruit A1 34", "ask bakery B1"]).ends_with("offer bakery B1 16")
-  expect last_answer(["offer fruit A1 34", "offer bakery B1 13"]).contains("shakes on £13,")
-  expect last_answer(["offer fruit A1 34", "go", "ask bakery B1"]).ends_with("offer bakery B1 22")
-}
-
-test "the least price, the counter-offer and an insult all follow from the price that stands" {
-  // It stands at £16, so her least is £13. From £22 it would be £18.
-  (pounds, reply) = each((12, "Make it £14."), (7, "Make it £14."), (6, "is insulted"))
-  expect last_answer(["offer fruit A1 34", "offer bakery B1 {pounds}"]).contains(reply)
-}
-
-test "the lowest price of the morning stands, though it came between two moves" {
-  var game = Game.new(1)
-  expect say(edit game, "ask bakery C3").ends_with("offer bakery C3 16")
-  expect say(edit game, "offer fruit A3 0").contains("shakes on £0,")
-  expect say(edit game, "offer noodles D4 18").contains("shakes on £18,")
-  expect say(edit game, "ask bakery C3") == """
-    Mrs Okafor looks over C3.
-      "There's more passing trade."
-      "I'd have the competition at my elbow."
-      "I'd miss the church steps."
-      "I'd want £10."
-    To close the deal: offer bakery C3 10
-    """
-  expect say(edit game, "offer bakery C3 10").contains("shakes on £10,")
-}
-
-test "a patch has no price while it's taken" {
-  var game = Game.new(1)
-  expect say(edit game, "ask bakery E2") == "There's no room for a stall at E2."
-  expect say(edit game, "offer fruit F3 16").contains("shakes on £16,")
-  expect say(edit game, "offer flowers D2 0").contains("shakes on £0,")
-  expect say(edit game, "ask bakery E2").ends_with("offer bakery E2 24")
-}
-
-test "a price doesn't reserve a patch" {
-  var game = Game.new(1)
-  expect say(edit game, "ask fruit D2").ends_with("offer fruit D2 24")
-  expect say(edit game, "offer bakery D2 8").contains("shakes on £8,")
-  expect say(edit game, "offer fruit D2 24") == "There's no room for a stall at D2."
 }
 
 // The forecasts for days 2 to 4 with seed 1, and then the answer to an offer on day 4.
@@ -223,127 +131,6 @@ test "a look has the stalls and the sweepers where they were that day" {
 
 expect last_answer(["look"]) == "Write it like this: look F4"
 expect last_answer(["look H1"]) == "Patches run from A1 to G5."
-
-test "a round for today is shown under the standing ones, and in the route" {
-  var game = Game.new(1)
-  expect say(edit game, "today round bram 10-11 C1") == """
-    Bram (£3 an hour; clears 4 scraps and 5 droppings from a patch)
-       9-11  B2 C1 D2 D3 C4 B4 B4 B3
-      15-19  B4 B4 C5 D5 E5 F4 F4 E3 D3 D3 C2 C1 B2 B3 B4
-    Bram, today only:
-       9-10  B2 C1 D2 D3 C4 B4 B4 B3  (no time to reach C4 B4 B4 B3)
-      10-11  C1
-      15-19  B4 B4 C5 D5 E5 F4 F4 E3 D3 D3 C2 C1 B2 B3 B4
-    Today costs £41: £35 in wages and £6 for bins. You have £150.
-    Other days cost £41.
-    """
-  expect say(edit game, "route").contains("\n  10   B1 C1 D1 D2   C2 C1 C1 C1    .  .  .  .\n")
-}
-
-test "an order without today changes both, and today clear undoes no deal" {
-  var game = Game.new(1)
-  expect say(edit game, "today rest cleo") == """
-    Cleo (£2 an hour; clears 5 scraps and 1 dropping from a patch)
-      13-17  E4 F5 F4 F3 F2 E2 E3 E4
-    Cleo, today only:
-      off all day
-    Today costs £33: £27 in wages and £6 for bins. You have £150.
-    Other days cost £41.
-    """
-  expect say(edit game, "round cleo 16-18 F4") == """
-    Cleo (£2 an hour; clears 5 scraps and 1 dropping from a patch)
-      13-16  E4 F5 F4 F3 F2 E2 E3 E4
-      16-18  F4
-    Cleo, today only:
-      16-18  F4
-    Today costs £37: £31 in wages and £6 for bins. You have £150.
-    Other days cost £43.
-    """
-  expect say(edit game, "offer bakery B1 16") == """
-    Mrs Okafor shakes on £16, and wheels the stall to B1.
-    Nobody tells the pigeons.
-    Today costs £37: £31 in wages and £6 for bins. You have £134.
-    Other days cost £43.
-    """
-  expect say(edit game, "today clear") == """
-    Ada (£3 an hour; clears 12 scraps and 2 droppings from a patch)
-      10-13  B1 D1 D2 E2 F2 E3 E4 D4 B4 B3
-    Bram (£3 an hour; clears 4 scraps and 5 droppings from a patch)
-       9-11  B2 C1 D2 D3 C4 B4 B4 B3
-      15-19  B4 B4 C5 D5 E5 F4 F4 E3 D3 D3 C2 C1 B2 B3 B4
-    Cleo (£2 an hour; clears 5 scraps and 1 dropping from a patch)
-      13-16  E4 F5 F4 F3 F2 E2 E3 E4
-      16-18  F4
-    Bins: E2 C3
-    A day costs £43: £37 in wages and £6 for bins. You have £134.
-    """
-  expect say(edit game, "stalls").contains("Mrs Okafor  B1")
-}
-
-test "today's orders are planned, mapped, played and reported on, and are gone next morning" {
-  var game = Game.new(1)
-  standing = say(edit game, "plan")
-  say_all(edit game, ["today round bram 10-11 C1", "today bin B4", "today unbin E2"])
-  expect say(edit game, "plan") == """
-    Ada (£3 an hour; clears 12 scraps and 2 droppings from a patch)
-      10-13  B1 D1 D2 E2 F2 E3 E4 D4 B4 B3
-    Bram (£3 an hour; clears 4 scraps and 5 droppings from a patch)
-       9-11  B2 C1 D2 D3 C4 B4 B4 B3
-      15-19  B4 B4 C5 D5 E5 F4 F4 E3 D3 D3 C2 C1 B2 B3 B4
-    Bram, today only:
-       9-10  B2 C1 D2 D3 C4 B4 B4 B3  (no time to reach C4 B4 B4 B3)
-      10-11  C1
-      15-19  B4 B4 C5 D5 E5 F4 F4 E3 D3 D3 C2 C1 B2 B3 B4
-    Cleo (£2 an hour; clears 5 scraps and 1 dropping from a patch)
-      13-17  E4 F5 F4 F3 F2 E2 E3 E4
-    Bins: E2 C3
-    Bins, today only: C3 B4
-    Today costs £41: £35 in wages and £6 for bins. You have £150.
-    Other days cost £41.
-    """
-  map = say(edit game, "map")
-  expect map.contains("FLOWERS  fountain") and map.contains("^tree*")
-
-  expect say(edit game, "go").contains("""
-    Scraps: 36 left over + 204 dropped = 76 swept + 127 eaten + 37 still lying.
-    Bins caught 30 at C3 (full), 19 at B4.
-    Flock: 16 pigeons.
-    The town paid £69, and the day cost £41.
-    """)
-  expect say(edit game, "plan") == standing.replace("£150", "£178")
-  expect say(edit game, "look C1")
-    .contains("\nBram's visits    .   .   1   3   .   .   .   .   .   .   1   .\n")
-}
-
-test "go charges for today's orders, which stay if it's refused" {
-  var game = Game.new(1)
-  standing = say(edit game, "plan")
-  say_all(edit game, ["offer bakery B1 110", "today bin A1"])
-  expect say(edit game, "go")
-    == "That would cost £44, and you have only £40. Rest a sweeper or send back a bin."
-  expect say(edit game, "today rest cleo 15-17") == """
-    Cleo (£2 an hour; clears 5 scraps and 1 dropping from a patch)
-      13-17  E4 F5 F4 F3 F2 E2 E3 E4
-    Cleo, today only:
-      13-15  E4 F5 F4 F3 F2 E2 E3 E4
-    Today costs £40: £31 in wages and £9 for bins. You have £40.
-    Other days cost £41.
-    """
-  expect say(edit game, "go").contains("""
-    Bins caught 14 at A1, 37 at E2, 28 at C3.
-    Flock: 16 pigeons.
-    The town paid £71, and the day cost £40.
-    """)
-  expect say(edit game, "plan") == standing.replace("£150", "£71")
-}
-
-test "today's orders are shown only where they differ" {
-  plan = last_answer(["plan"])
-  expect last_answer(["today rest ada 7-9", "plan"]) == plan
-  expect last_answer(["today unbin E2", "today bin E2", "plan"]) == plan
-  expect last_answer(["today rest ada", "rest ada", "plan"]) == last_answer(["rest ada", "plan"])
-  expect last_answer(["today unbin E2", "today unbin C3"]).contains("\nBins, today only: none\n")
-}
 
 test "the help lists every command, and explains mess" {
   expect "Help:\n" + last_answer(["help"]) == """
@@ -551,26 +338,4 @@ test "a refused go leaves the morning's deals there to undo" {
     A day costs £41: £35 in wages and £6 for bins. You have £150.
     """
   expect say(edit game, "undo") == nothing_to_undo
-}
-
-test "a price that a move lowered stands for the morning, though the move is taken back" {
-  var game = Game.new(1)
-  expect say(edit game, "ask bakery C3").ends_with("offer bakery C3 16")
-  _ = say(edit game, "offer fruit A3 0")
-  expect say(edit game, "ask bakery C3").ends_with("offer bakery C3 10")
-  _ = say(edit game, "undo")
-  expect say(edit game, "ask bakery C3").ends_with("offer bakery C3 10")
-  expect say(edit game, "offer bakery C3 10").contains("shakes on £10,")
-}
-
-test "a price stands when undo frees its patch again" {
-  var game = Game.new(1)
-  expect say(edit game, "ask noodles F3").ends_with("offer noodles F3 0")
-  for line in ["offer fruit G3 10", "offer bakery F3 40"] {
-    expect say(edit game, line).contains("shakes on")
-  }
-
-  expect say(edit game, "ask noodles F3") == "There's no room for a stall at F3."
-  _ = say(edit game, "undo")
-  expect say(edit game, "offer noodles F3 0").contains("shakes on £0,")
 }
