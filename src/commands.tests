@@ -20,6 +20,7 @@ test "a mistake gets advice about the part that's wrong" {
   expect advice(each("", "sweep", "today_clear")) == "That isn't a command. Type help to list them."
   expect advice("round ada 9-12") == "Write it like this: round ada 9-12 B4 C2"
   expect advice("round dot 9-12 A1") == "The sweepers are Ada, Bram and Cleo."
+  expect advice("offer fish A1 5") == "There's no such stall. Type stalls to list them."
   expect advice("round ada 9-12 A1 H9") == "Patches run from A1 to G5."
 
   when =

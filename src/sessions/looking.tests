@@ -99,3 +99,18 @@ test "every pigeon on the roll can be watched" {
   expect say(edit game, "watch nobody") == "No pigeon has that name. Type birds to list them."
   expect say(edit game, "habits").contains("\nC2 ")
 }
+
+test "the flock's pages give its habits, each bird's roost and one bird's day" {
+  expect last_answer(["habits"])
+    .contains("\nC2              25  35  23  20   6   .   .   .  10  24   8   3\n")
+  expect last_answer(["birds"])
+    .starts_with("Pigeon   Roost  Ate  Strongest habit\nBishop   F4       9  B4 at 8:00\n")
+
+  diary = last_answer(["watch dot"])
+  expect diary.contains("""
+    7:00  has an eye on C2, and perches on the lamp post
+       8:00  remembers a meal at C2, and finds nothing
+       8:15  sees Nibs eating at C2, and finds nothing
+    """)
+  expect diary.contains("\n  15:00  remembers a meal at E4, and is shooed off by a sweeper\n")
+}

@@ -1,6 +1,6 @@
 // Asking a trader's price, and making an offer.
 import ../game { Game }
-import ../player { last_answer, say }
+import ../player { game_after, last_answer, say }
 
 test "a trader names a price, moves for it, and moves only once a day" {
   var game = Game.new(1)
@@ -24,6 +24,15 @@ test "an offer needs a trader, a free patch and the money" {
 
   taken = each("C2", "C4", "D3")
   expect say(edit game, "offer fruit {taken} 50") == "There's no room for a stall at {taken}."
+}
+
+test "an insult costs £4 the next day, but an offer that's only turned down costs nothing" {
+  var game = game_after(["offer bakery B1 9", "offer bakery B1 9"])
+  expect say(edit game, "offer fruit A1 1")
+    == "Old Tom is insulted, and won't forget it. \"Good day to you.\""
+  _ = say(edit game, "go")
+  expect say(edit game, "ask fruit A1").ends_with("offer fruit A1 38")
+  expect say(edit game, "ask bakery B1").ends_with("offer bakery B1 16")
 }
 
 test "a patch has no price while it's taken" {

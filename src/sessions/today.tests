@@ -1,6 +1,6 @@
 // Orders for today only.
 import ../game { Game }
-import ../player { last_answer, say, say_all }
+import ../player { game_after, last_answer, say, say_all }
 
 test "a round for today is shown under the standing ones, and in the route" {
   var game = Game.new(1)
@@ -24,6 +24,17 @@ test "today's orders are shown only where they differ" {
   expect last_answer(["today unbin E2", "today bin E2", "plan"]) == plan
   expect last_answer(["today rest ada", "rest ada", "plan"]) == last_answer(["rest ada", "plan"])
   expect last_answer(["today unbin E2", "today unbin C3"]).contains("\nBins, today only: none\n")
+}
+
+test "today's orders can come back to the standing ones, and then part from them again" {
+  var game = game_after(["today bin B4"])
+  expect say(edit game, "today unbin B4")
+    == "Bins: E2 C3\nA day costs £41: £35 in wages and £6 for bins. You have £150."
+  say_all(edit game, ["round ada 11-12 C1", "bin A1", "today rest ada 7-9"])
+  expect say(edit game, "today unbin A1").starts_with("Bins: A1 E2 C3\nBins, today only: E2 C3\n")
+  expect say(edit game, "undo").starts_with("Taken back.\nBins: A1 E2 C3\nA day costs £44:")
+  say_all(edit game, ["undo", "undo"])
+  expect say(edit game, "plan") == last_answer(["round ada 11-12 C1", "plan"])
 }
 
 test "an order without today changes both, and today clear undoes no deal" {
