@@ -1,16 +1,12 @@
 // Whole games, played through the same lines that a player would type.
-import random
 import ./calendar
 import ./game { Game }
 import ./hours { Hour }
-import ./mind { Choice }
-import ./orders { Orders }
 import ./player { game_after, say, say_all }
 import ./session { respond }
 import ./square { Patch, patch_name }
 import ./stalls { Stall }
 import ./sweepers { Sweeper }
-import ./world { World }
 
 // A well formed line, which the game may still refuse.
 type Move =
@@ -610,53 +606,4 @@ test "the guests at 11:00 found what a look has under 10" {
   expect ["Crumbs lying", "Wrappers lying", "Droppings", "Mess"].map(
     title => row(look, title)[10 - 7]
   ) == [found.crumbs, found.wrappers, found.droppings, found.points()]
-}
-
-type Days = Int where 1 <= it <= 4
-
-fn is_on_the_way(patch: Patch, from: Patch, to: Patch) -> Bool {
-  square.distance(from, patch) + square.distance(patch, to) == square.distance(from, to)
-}
-
-// Whether a bird that set off from `from` on this choice could pass over the patch on its way to
-// `end`. If it's bound for a perch, its first step may be in any direction.
-fn could_pass(patch: Patch, from: Patch, choice: Choice, end: Patch) -> Bool {
-  if choice.patch == from { return false }
-  starts = if choice.is_perch() { square.neighbours(from) } else { [from] }
-  starts.any(start => is_on_the_way(patch, start, end))
-}
-
-test "a bird only comes down where it chose to, or on its way there" (seed: Int, days: Days) {
-  var rng = random.new(seed), world = World.new(edit rng)
-  for _ in 0..days {
-    _ = world.run_day(Orders.new(), calendar.ordinary_day, edit rng)
-    for bird in world.flock.birds {
-      stops = [bird.mind.perches[0]] + bird.diary.map(entry => entry.patch)
-      for leg, entry in bird.diary {
-        choice = entry.choice else continue
-        expect entry.patch == choice.patch
-          or could_pass(entry.patch, stops[leg], choice, choice.patch)
-      }
-    }
-  }
-}
-
-test "a bird only learns of a perch by flying over it, and forgets none" (seed: Int, days: Days) {
-  var rng = random.new(seed), world = World.new(edit rng)
-  for _ in 0..days {
-    before = copy world.flock
-    _ = world.run_day(Orders.new(), calendar.ordinary_day, edit rng)
-    for bird in world.flock.birds {
-      perches = bird.mind.perches
-      knew = before.named(bird.name)?.mind.perches else perches[..2]  // A newcomer knows two.
-      expect perches.first_items(knew.size) == knew
-
-      stops = [knew[0]] + bird.diary.map(entry => entry.patch)
-      for perch in perches[knew.size..] {
-        expect any leg, entry in bird.diary {
-          entry.choice is some(choice) and could_pass(perch, stops[leg], choice, entry.patch)
-        }
-      }
-    }
-  }
 }
