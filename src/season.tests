@@ -1,7 +1,8 @@
-// Whole games, played through the same lines that a player would type.
+// Whole games, played through the same lines that a player would type. A test that takes a `Line`
+// can draw any kind, with `today` or without. `OrderLine` and `HagglingLine` leave some kinds out.
 import ./calendar
 import ./game { Game }
-import ./hours { Hour }
+import ./hours { Span }
 import ./player { game_after, say, say_all }
 import ./session { respond }
 import ./square { Patch, patch_name }
@@ -9,31 +10,78 @@ import ./stalls { Stall }
 import ./sweepers { Sweeper }
 
 // A well formed line, which the game may still refuse.
-type Move =
-  | round(Sweeper, Hour, Hour, Patch, Patch, Patch)
-  | rest(Sweeper)
-  | bin(Patch)
-  | unbin(Patch)
-  | offer(Stall, Patch, pounds: u8)
+type Line =
+  | standing(Instruction)
+  | today(Instruction)
+  | today_clear
+  | offer(Stall, Patch, Sum)
   | undo
   | go
 
-fn typed(move: Move) -> Text {
-  match move {
-    :round(sweeper, one, other, a, b, c) => "round {sweeper.name} {min(one, other)}-{max(one, other) + 1} {patch_name(a)} {patch_name(b)} {patch_name(c)}"
-    :rest(sweeper) => "rest {sweeper.name}"
-    :bin(patch) => "bin {patch_name(patch)}"
-    :unbin(patch) => "unbin {patch_name(patch)}"
-    :offer(stall, to, pounds) => "offer {stall.name} {patch_name(to)} {pounds}"
+type OrderLine = Line where it is :standing(_) | :today(_) | :today_clear
+type HagglingLine = Line where it is :offer(_, _, :near_price(_)) | :undo
+
+type Instruction =
+  | round(Sweeper, Span, [Patch; 3])
+  | rest(Sweeper, Span?)
+  | bin(BinPlace)
+  | unbin(BinPlace)
+
+// The four are near each other, and two have the last keeper's bins, so that orders often overlap.
+type BinPlace = c2 | d2 | e2 | c3 | anywhere(Patch)
+
+type LikelyPrice = Int where 0 <= it <= 40
+type Sum = near_price(LikelyPrice) | any_size(u8)
+
+fn BinPlace.patch(self) -> Patch {
+  if self is :anywhere(patch) { patch } else { square.at(@name) }
+}
+
+fn Sum.pounds(self) -> Int {
+  match self {
+    :near_price(pounds) => pounds
+    :any_size(pounds) => pounds
+  }
+}
+
+fn Instruction.text(self) -> Text {
+  match self {
+    :round(sweeper, span, stops) =>
+      "round {sweeper.name} {span.from}-{span.until} {stops.map(patch_name).join(" ")}"
+    :rest(sweeper, some(span)) => "rest {sweeper.name} {span.from}-{span.until}"
+    :rest(sweeper, none) => "rest {sweeper.name}"
+    :bin(place) => "bin {patch_name(place.patch())}"
+    :unbin(place) => "unbin {patch_name(place.patch())}"
+  }
+}
+
+fn typed(line: Line) -> Text {
+  match line {
+    :standing(order) => order.text()
+    :today(order) => "today {order.text()}"
+    :today_clear => "today clear"
+    :offer(stall, to, sum) => "offer {stall.name} {patch_name(to)} {sum.pounds()}"
     :undo => "undo"
     :go => "go"
   }
 }
 
-fn game_with(seed: Int, moves: [Move]) -> Game {
+fn is_refusal(answer: Str) -> Bool { answer.starts_with("There's") }
+
+// Whether this was an order that was accepted, or an offer that made a deal.
+fn is_accepted(line: Line, answer: Str) -> Bool {
+  match line {
+    :standing(_) | :today(_) | :today_clear => not is_refusal(answer)
+    :offer(_, _, _) => answer.contains("shakes on")
+    :undo | :go => false
+  }
+}
+
+// A game in which these lines have been typed, or as many as came before it ended.
+fn game_with(seed: Int, lines: [Line]) -> Game {
   var game = Game.new(seed)
-  for move in moves {
-    if respond(edit game, typed(move)).is_last { break }
+  for line in lines {
+    if respond(edit game, typed(line)).is_last { break }
   }
 
   game
@@ -43,13 +91,13 @@ fn rest_everyone(edit game: Game) { say_all(edit game, ["rest ada", "rest bram",
 
 test "whatever the orders, the birds and the ground agree on every scrap" (
   seed: Int,
-  moves: List<Move>,
+  lines: List<Line>,
 ) {
   set_time_limit(120s)
   var game = Game.new(seed)
-  for move in moves + [Move.go] {
+  for line in lines + [Line.go] {
     (day, before) = (game.day(), copy game.world)
-    is_last = respond(edit game, typed(move)).is_last
+    is_last = respond(edit game, typed(line)).is_last
     if game.day() == day { continue }
 
     ground = copy game.world.ground
@@ -69,13 +117,13 @@ test "whatever the orders, the birds and the ground agree on every scrap" (
 
 test "looking is free, and so is a mistake" (
   seed: Int,
-  moves: List<Move>,
+  lines: List<Line>,
   stall: Stall,
   patch: Patch,
   noise: Text,
 ) {
   set_time_limit(120s)
-  var game = game_with(seed, moves)
+  var game = game_with(seed, lines)
   before = copy game
   for line in [
     "plan",
@@ -135,10 +183,10 @@ test "the pigeons come to eat at the bakery's new pitch in README.md's first mor
 
 test "a bird only grows surer of a place and hour by eating there itself" (
   seed: Int,
-  moves: List<Move>,
+  lines: List<Line>,
 ) {
   set_time_limit(120s)
-  var game = game_with(seed, moves)
+  var game = game_with(seed, lines)
   before = copy game.world.flock
   _ = say(edit game, "go")
   for bird in game.world.flock.birds {
@@ -162,45 +210,62 @@ fn number_after(text: Str, words: Str) -> Int {
 
 const digits = ascii_set("0123456789")
 
-// Whether this well formed line was an order that was accepted, or an offer that made a deal.
-fn is_accepted(line: Str, answer: Str) -> Bool {
-  if line.starts_with("offer") { return answer.contains("shakes on") }
-  line != "go" and line != "undo" and not is_refusal(answer)
+// A plain model of what a day's orders cost: each sweeper's wage in each hour, and the bins.
+type Bill { wages: [[Int; 24]; 3] = [[0; 24]; 3], bins: Set<Patch> }
+
+fn Bill.total(self) -> Int { @wages.sum(hours => hours.sum()) + 3 * @bins.size }
+
+fn Bill.add(edit self, order: Instruction) {
+  match order {
+    :round(sweeper, span, _) => for hour in span.from..span.until {
+      @wages[Int(sweeper)][hour] = if sweeper == :cleo { 2 } else { 3 }
+    }
+    :rest(sweeper, some(span)) => for hour in span.from..span.until {
+      @wages[Int(sweeper)][hour] = 0
+    }
+    :rest(sweeper, none) => @wages[Int(sweeper)] = [0; 24]
+    :bin(place) => _ = @bins.add(place.patch())
+    :unbin(place) => _ = @bins.swap_remove(place.patch())
+  }
 }
 
-test "whatever the orders, I pay what I was told" (seed: Int, moves: List<Move>) {
+test "whatever the orders, I pay what I was told" (seed: Int, lines: List<Line>) {
   set_time_limit(120s)
   var game = Game.new(seed), purse = 150
-  var wages = [[0; 24]; 3], bins = Set.of(["E2", "C3"].map(square.at))
-  var earlier = List<([[Int; 24]; 3], Set<Patch>, Int)>()  // from before each order or deal
+  var standing = Bill { bins: Set.of(["E2", "C3"].map(square.at)) }, today = standing
+  var earlier = List<(Bill, Bill, Int)>()  // from before each order or deal
   rest_everyone(edit game)
-  for move in moves + [Move.go] {
-    if move == :undo and earlier.is_empty() and game.day() == 1 { continue }  // The rests stay.
+  for line in lines + [Line.go] {
+    if line == :undo and earlier.is_empty() and game.day() == 1 { continue }  // The rests stay.
 
-    cost = wages.sum(hours => hours.sum()) + 3 * bins.size
-    plan = say(edit game, "plan")
-    expect number_after(plan, "A day costs £") == cost and number_after(plan, "You have £") == purse
+    (cost, plan) = (today.total(), say(edit game, "plan"))
+    expect number_after(plan, " costs £") == cost and number_after(plan, "You have £") == purse
+    other_days = if plan.contains("Today costs") { "Other days cost £" } else { "A day costs £" }
+    expect number_after(plan, other_days) == standing.total()
 
-    answer = respond(edit game, typed(move))
-    if is_accepted(typed(move), answer.text) { earlier.push((wages, bins, purse)) }
-    match move {
-      :round(sweeper, one, other, _, _, _) => for hour in min(one, other)..=max(one, other) {
-        wages[Int(sweeper)][hour] = if sweeper == :cleo { 2 } else { 3 }
+    answer = respond(edit game, typed(line))
+    if is_accepted(line, answer.text) { earlier.push((standing, today, purse)) }
+    match line {
+      :standing(order) => {
+        standing.add(order)
+        today.add(order)
       }
-      :rest(sweeper) => wages[Int(sweeper)] = [0; 24]
-      :bin(patch) => _ = bins.add(patch)
-      :unbin(patch) => _ = bins.swap_remove(patch)
-      :offer(_, _, pounds) => if answer.text.contains("shakes on £{pounds},") { purse -= pounds }
+      :today(order) => today.add(order)
+      :today_clear => today = standing
+      :offer(_, _, sum) => if answer.text.contains("shakes on £{sum.pounds()},") {
+        purse -= sum.pounds()
+      }
       :undo => if earlier.pop() is some(was) {
         expect was.2 == purse or number_after(answer.text, "returns your £") == was.2 - purse
-        wages = was.0
-        bins = was.1
+        standing = was.0
+        today = was.1
         purse = was.2
       }
       :go if cost > purse => expect answer.text.starts_with("That would cost £{cost},")
       :go => {
         expect number_after(answer.text, "the day cost £") == cost
         purse += number_after(answer.text, "The town paid £") - cost
+        today = standing
         earlier.clear()
       }
     }
@@ -212,13 +277,13 @@ test "whatever the orders, I pay what I was told" (seed: Int, moves: List<Move>)
 
 test "a trader takes the price that they've just named" (
   seed: Int,
-  moves: List<Move>,
+  lines: List<Line>,
   stall: Stall,
   patch: Patch,
   first_offer: u8?,
 ) {
   set_time_limit(120s)
-  var game = game_with(seed, moves)
+  var game = game_with(seed, lines)
   move = "{stall.name} {patch_name(patch)}"
   if first_offer is some(pounds) { _ = say(edit game, "offer {move} {pounds % 20}") }
 
@@ -234,23 +299,13 @@ test "a trader takes the price that they've just named" (
   expect game.world.market.pitches.filter(pitch => pitch.stall != stall) == others
 }
 
-type Bid { stall: Stall, patch: Patch, pounds: Int where 0 <= it <= 40 }
-type Dealing = bid(Bid) | undo
-
-fn dealing_line(dealing: Dealing) -> Text {
-  match dealing {
-    :bid(bid) => typed(:offer(bid.stall, bid.patch, u8(bid.pounds)))
-    :undo => "undo"
-  }
-}
-
 test "a trader takes any price that they've named that morning" (
   seed: Int,
-  dealings: List<Dealing>,
+  lines: List<HagglingLine>,
 ) {
   set_time_limit(120s)
   var game = Game.new(seed), named = Set<(Stall, Patch, Int)>()
-  for dealing in dealings {
+  for line in lines {
     for stall in Stall.all {
       for patch in square.patches {
         move = "{stall.name} {patch_name(patch)}"
@@ -260,9 +315,9 @@ test "a trader takes any price that they've named that morning" (
       }
     }
 
-    reply = say(edit game, dealing_line(dealing))
-    if dealing is :bid(bid) and reply.contains("Make it") {
-      named.add((bid.stall, bid.patch, number_after(reply, "Make it £")))
+    reply = say(edit game, typed(line))
+    if line is :offer(stall, patch, _) and reply.contains("Make it") {
+      named.add((stall, patch, number_after(reply, "Make it £")))
     }
   }
 
@@ -281,12 +336,12 @@ fn luck_today(game: Game) -> (calendar.Weather, List<Int>) {
 
 test "whatever the orders, a seed has the same weather and equally firm traders" (
   seed: Int,
-  moves: List<Move>,
+  lines: List<Line>,
 ) {
   set_time_limit(120s)
   var game = Game.new(seed), untouched = copy game
-  for move in moves + [Move.go] {
-    is_last = respond(edit game, typed(move)).is_last
+  for line in lines + [Line.go] {
+    is_last = respond(edit game, typed(line)).is_last
     if untouched.day() < game.day() {
       if untouched.ending() is not none { break }
       untouched.play_day() catch _ { break }  // Its purse has run out.
@@ -297,61 +352,29 @@ test "whatever the orders, a seed has the same weather and equally firm traders"
   }
 }
 
-// These are near each other, and two have the last keeper's bins, so that orders often overlap.
-type BinPlace = c2 | d2 | e2 | c3
-
-type Job =
-  | round(Sweeper, Hour, Hour, Patch, Patch, Patch)
-  | rest(Sweeper)
-  | rest_between(Sweeper, Hour, Hour)
-  | bin(BinPlace)
-  | unbin(BinPlace)
-
-type Step = standing(Job) | today(Job) | clear
-
-fn job_line(job: Job) -> Text {
-  match job {
-    :round(sweeper, one, other, a, b, c) => typed(:round(sweeper, one, other, a, b, c))
-    :rest(sweeper) => typed(:rest(sweeper))
-    :rest_between(sweeper, one, other) =>
-      "rest {sweeper.name} {min(one, other)}-{max(one, other) + 1}"
-    :bin(place) => "bin {place.name}"
-    :unbin(place) => "unbin {place.name}"
-  }
-}
-
-fn step_line(step: Step) -> Text {
-  match step {
-    :standing(job) => job_line(job)
-    :today(job) => "today {job_line(job)}"
-    :clear => "today clear"
-  }
-}
-
-fn is_refusal(answer: Str) -> Bool { answer.starts_with("There's") }
-
 test "an order for today does what it would without that word, and is gone next morning" (
   seed: Int,
-  mornings: [List<Step>; 2],
+  mornings: [List<OrderLine>; 2],
   is_short_of_money: Bool,
 ) {
   set_time_limit(120s)
   var game = Game.new(seed)
   if is_short_of_money { _ = say(edit game, "offer bakery B1 110") }
-  for steps in mornings {
+  for lines in mornings {
     // Neither of these games hears the word: one gets today's orders too, and the other doesn't.
     var with_them = copy game, without_them = copy game
-    for step in steps {
+    for line in lines {
       before = copy game
-      answer = say(edit game, step_line(step))
-      match step {
-        :standing(job) => {
-          today = say(edit with_them, job_line(job))
-          other_days = say(edit without_them, job_line(job))
+      answer = say(edit game, typed(line))
+      match line {
+        :standing(order) => {
+          today = say(edit with_them, order.text())
+          other_days = say(edit without_them, order.text())
           expect is_refusal(answer) == (is_refusal(today) and is_refusal(other_days))
         }
-        :today(job) => expect is_refusal(answer) == is_refusal(say(edit with_them, job_line(job)))
-        :clear => with_them = copy without_them
+        :today(order) => expect is_refusal(answer) == is_refusal(say(edit with_them, order.text()))
+        :today_clear => with_them = copy without_them
+        else => panic("only orders are drawn")
       }
 
       expect not is_refusal(answer) or game == before
@@ -406,12 +429,12 @@ fn lines_for(plan: Str, take old_bins: List<Patch>) -> List<Text> {
 
 test "however I arrived at my orders, they play as they would if I had typed in the plan" (
   seed: Int,
-  mornings: [List<Step>; 2],
+  mornings: [List<OrderLine>; 2],
 ) {
   set_time_limit(120s)
   var game = Game.new(seed), retyped = copy game
-  for steps in mornings {
-    say_all(edit game, steps.map(step_line))
+  for lines in mornings {
+    say_all(edit game, lines.map(line => typed(line)))
     plan = say(edit game, "plan")
     say_all(edit retyped, lines_for(plan, retyped.plan.standing.bins))
     expect say(edit retyped, "plan") == plan
@@ -420,17 +443,6 @@ test "however I arrived at my orders, they play as they would if I had typed in 
     expect respond(edit game, "go") == respond(edit retyped, "go")
     expect game.world == retyped.world and game.last_evening == retyped.last_evening
     if game.day() == day { return }  // The purse couldn't cover it.
-  }
-}
-
-type Turn = order(Step) | dealing(Dealing) | undo | go
-
-fn turn_line(turn: Turn) -> Text {
-  match turn {
-    :order(step) => step_line(step)
-    :dealing(dealing) => dealing_line(dealing)
-    :undo => "undo"
-    :go => "go"
   }
 }
 
@@ -450,21 +462,26 @@ fn expect_undone(edit game: Game, before: Game) {
 
 test "undo goes back to before each of this morning's orders and deals, and no further" (
   seed: Int,
-  turns: List<Turn>,
+  lines: List<Line>,
   is_short_of_money: Bool,
 ) {
   set_time_limit(120s)
   var game = Game.new(seed), earlier = List<Game>()
-  first: List<Text> = if is_short_of_money { ["offer bakery B1 110"] } else { [] }
-  for line in first + turns.map(turn_line) {
-    if line == "undo" and earlier.pop() is some(before) {
+  first: List<Line> = if is_short_of_money {
+    [:offer(:bakery, square.at("B1"), :any_size(110))]
+  } else {
+    []
+  }
+
+  for line in first + lines {
+    if line == :undo and earlier.pop() is some(before) {
       expect_undone(edit game, before)
       continue
     }
 
     before = copy game
-    answer = respond(edit game, line)
-    expect line != "undo" or (answer.text.starts_with("There's nothing") and game == before)
+    answer = respond(edit game, typed(line))
+    expect line != :undo or (answer.text.starts_with("There's nothing") and game == before)
     if game.day() != before.day() { earlier.clear() }
     if is_accepted(line, answer.text) { earlier.push(before) }
     if answer.is_last { return }
@@ -476,12 +493,12 @@ test "undo goes back to before each of this morning's orders and deals, and no f
 
 test "the sweepers walk the route that I was shown" (
   seed: Int,
-  moves: List<Move>,
-  steps: List<Step>,
+  lines: List<Line>,
+  orders: List<OrderLine>,
 ) {
   set_time_limit(120s)
-  var game = game_with(seed, moves)
-  say_all(edit game, steps.map(step_line))
+  var game = game_with(seed, lines)
+  say_all(edit game, orders.map(line => typed(line)))
   (day, shown) = (game.day(), say(edit game, "route"))
   _ = say(edit game, "go")
   if game.day() == day { return }  // The purse couldn't cover it.
@@ -561,10 +578,10 @@ fn expect_true_looks(edit game: Game) {
 
 test "whatever the orders, each hour balances, and the looks add up to the report" (
   seed: Int,
-  moves: List<Move>,
+  lines: List<Line>,
 ) {
   set_time_limit(120s)
-  var game = game_with(seed, moves)
+  var game = game_with(seed, lines)
   expect_true_looks(edit game)
 }
 
@@ -583,14 +600,14 @@ test "the looks still add up in a square that has been left to rot" {
 
 test "nothing that I do in the morning changes a look" (
   seed: Int,
-  moves: List<Move>,
-  steps: List<Step>,
+  lines: List<Line>,
+  orders: List<OrderLine>,
 ) {
   set_time_limit(120s)
   var game = Game.new(seed)
   before = looks(edit game)
-  say_all(edit game, moves.filter(move => move != :go).map(typed))
-  say_all(edit game, steps.map(step_line))
+  say_all(edit game, lines.filter(line => line != :go).map(typed))
+  say_all(edit game, orders.map(line => typed(line)))
   expect looks(edit game) == before
 }
 
