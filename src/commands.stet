@@ -55,8 +55,11 @@ pub table Form | usage: Str             | purpose: Str                     | ver
   quit         | "quit"                 | "leave the game"
 }
 
-// A verb's first form stands for all of them, and is the example after a mistake.
-fn first_form(verb: Str) -> Form? { Form.all.first_where(form => form.verb == verb) }
+// The form that's named after this verb. It stands for all of the verb's forms.
+fn main_form(verb: Str) -> Form? {
+  form = try Form.from_name(verb)
+  if form.verb == verb { form } else { none }
+}
 
 fn patch(word: Str) -> Patch {
   square.parse_patch(word) else fail Mistake { advice: "Patches run from A1 to G5." }
@@ -102,14 +105,14 @@ fn order(form: Form, details: [Str], example: Str) -> Order {
 pub fn parse(line: Str) -> Command {
   lowered = line.lower_ascii()
   words = lowered.words().list()
-  form = first_form(words.first() else "")
+  form = main_form(words.first() else "")
     else fail Mistake { advice: "That isn't a command. Type help to list them." }
   match (form, words[1..]) {
     (:round | :rest | :bin | :unbin, details) =>
       :give(order(form, details, form.usage), :from_now_on)
     (:today, ["clear"]) => :clear_today
     (:today, [word, ..])
-      if first_form(word) is some(inner) and inner is :round | :rest | :bin | :unbin =>
+      if main_form(word) is some(inner) and inner is :round | :rest | :bin | :unbin =>
         :give(order(inner, words[2..], "today {inner.usage}"), :today_only)
     (:ask, [what, place]) => :show(:price(stall(what), patch(place)))
     (:offer, [what, place, amount]) => :offer(stall(what), patch(place), pounds(amount))

@@ -152,11 +152,11 @@ pub spec fn Traders.has_seen_free(self, patch: Patch) -> Bool {
 fn Traders.lowest_compensation(self, droppings: Droppings, pitch: Pitch, to: Patch) -> Size {
   proved require @has_seen_free(to)
 
-  @layouts
-      .filter(market => market.is_free(to))
-      .map(market => compensation(market, droppings, pitch, to))
-      .min()
-    else panic("the patch has been free")
+  values = @layouts.filter_map(market => {
+    if market.is_free(to) { compensation(market, droppings, pitch, to) } else { none }
+  })
+
+  values.min() else panic("the patch has been free")
 }
 
 // Whether this sum meets the trader's price, by some layout of this morning's with the patch free.

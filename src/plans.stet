@@ -32,7 +32,9 @@ pub fn rota(game: Game, sweeper: Sweeper) -> Text {
   var text = "{sweeper.title} (£{sweeper.wage} an hour;"
     + " clears {sweeper.broom} scraps and {sweeper.brush.with_noun("dropping", "droppings")} from a patch)"
     + rounds(standing)
-  if today != standing { text.add("\n{sweeper.title}, today only:{rounds(today)}") }
+  if game.plan.is_today_different() and today != standing {
+    text.add("\n{sweeper.title}, today only:{rounds(today)}")
+  }
 
   text
 }

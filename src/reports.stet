@@ -29,9 +29,8 @@ table how_often(sweeps: Int) -> Text {
 
 // Names the patches that drew the most complaints, so that the player knows where to start.
 fn worst_patches(log: DayLog) -> Text {
-  worst = square.patches
-    .filter(patch => log.complaints.on(patch) > 0)
-    .sorted_by(patch => -log.complaints.on(patch))
+  counts = square.patches.map(patch => log.complaints.on(patch))
+  worst = square.patches.filter(patch => counts[patch] > 0).sorted_by(patch => -counts[patch])
   named = worst.first_items(3).map(patch => {
     "{square.patch_name(patch)} ({how_often(log.sweeps.count(swept => swept == patch))})"
   })

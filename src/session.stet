@@ -38,10 +38,12 @@ pub fn welcome(game: Game) -> Text uses nothing {
     """
 }
 
+const command_list: Text =
+  Form.all.map(form => "  {form.usage.pad_end(22)}{form.purpose}").join("\n")
+
 fn help() -> Text {
-  lines = Form.all.map(form => "  {form.usage.pad_end(22)}{form.purpose}")
   """
-    {lines.join("\n")}
+    {command_list}
 
     The market is open from {hours.opening} to {hours.closing}. A round replaces that sweeper's orders for
     those hours only. Sweepers clean each patch that they cross, and empty its bin.
