@@ -66,7 +66,9 @@ pub fn bins(game: Game) -> Text {
   standing = game.plan.standing
   today = game.plan.today()
   var text = "Bins: {bin_list(standing)}"
-  if today.bins != standing.bins { text.add("\nBins, today only: {bin_list(today)}") }
+  if game.plan.is_today_different() and today.bins != standing.bins {
+    text.add("\nBins, today only: {bin_list(today)}")
+  }
 
   text
 }
