@@ -3,7 +3,7 @@
 import ./calendar
 import ./game { Game }
 import ./hours { Span }
-import ./player { game_after, say, say_all }
+import ./player { say, say_all }
 import ./session { respond }
 import ./square { Patch, patch_name }
 import ./stalls { Stall }
@@ -168,17 +168,6 @@ test "no single day wipes out a habit, even if every stall has gone elsewhere" {
       }
     }
   }
-}
-
-test "the pigeons come to eat at the bakery's new pitch in README.md's first morning" {
-  var game = game_after(["round cleo 17-19 C3 B4 B5", "bin B4", "offer bakery B1 16"]), eaten = 0
-  for _ in 0..4 {
-    _ = say(edit game, "go")
-    eaten += game.world.ground[square.at("B1")].eaten
-  }
-
-  expect game.day() == 5 and game.world.market.stall_at(square.at("B1")) == :bakery
-  expect eaten > 0
 }
 
 test "a bird only grows surer of a place and hour by eating there itself" (

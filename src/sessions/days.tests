@@ -2,6 +2,7 @@
 import ../game { Game }
 import ../player { game_after, say, say_all }
 import ../session { respond }
+import ../square
 
 // The forecasts for days 2 to 4 with seed 1, and then the answer to an offer on day 4.
 fn luck_after(first_orders: [Text]) -> List<Text> {
@@ -90,4 +91,33 @@ test "a good timetable lasts the whole season" {
     You keep £752.
     A fine season. The square is on this year's postcard.
     """)
+}
+
+const readme_morning: List<Text> = [
+  "round cleo 17-19 C3 B4 B5",
+  "bin B4",
+  "ask bakery B1",
+  "offer bakery B1 16",
+]
+
+test "README.md's first morning prints what it shows" {
+  var game = game_after(readme_morning)
+  evening = say(edit game, "go")
+  expect evening.contains("\nComplaints: 11 (3 about wrappers, 8 about droppings).\n")
+  expect evening.contains("\nThe town paid £69, and the day cost £48.\n")
+  expect say(edit game, "habits").contains("""
+    B1               .  14   8   3   .   .   .   .   .  12   8   .
+    C2              22  32  21  18   5   .   .   .   9  23   8   3
+    """)
+}
+
+test "the pigeons come to eat at the bakery's new pitch in README.md's first morning" {
+  var game = game_after(readme_morning), eaten = 0
+  for _ in 0..4 {
+    _ = say(edit game, "go")
+    eaten += game.world.ground[square.at("B1")].eaten
+  }
+
+  expect game.day() == 5 and game.world.market.stall_at(square.at("B1")) == :bakery
+  expect eaten > 0
 }
