@@ -78,7 +78,7 @@ pub type Plan {
   pub readonly standing: Orders,
   exception: Orders? = none,  // all of today's orders, while they differ
 }
-  // A day that's as usual has just one shape, so plans that print the same are equal.
+  // A day that's as usual has just one shape, which is none.
   claim @exception != @standing
 
 pub fn Plan.new(take standing: Orders) -> Plan { Plan { standing } }
